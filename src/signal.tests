@@ -1,0 +1,88 @@
+const ideal = Link {
+  unit_interval: 100_000,
+  bits: 2000,
+  jitter: 0,
+  wander: 0,
+  wander_period: 200,
+  seed: 1,
+}
+
+// How far each edge is from where an ideal link would put it.
+fn shifts(link: Link) -> List<Int> {
+  link.edges().map(edge => Int(edge.time - i128(edge.bit) * link.unit_interval))
+}
+
+test "an ideal link's edges alternate, and fall exactly between bits" (seed: u64) {
+  edges = Link { ..ideal, seed }.edges()
+  expect 850 < edges.size < 1150
+  expect edges.all(edge => 1 <= edge.bit < 2000 and edge.time == i128(edge.bit) * 100_000)
+  for at in 1..edges.size {
+    expect edges[at - 1].bit < edges[at].bit
+    expect edges[at - 1].is_rising != edges[at].is_rising
+  }
+}
+
+test "a single bit has no edges" (seed: u64) {
+  expect Link { ..ideal, bits: 1, seed }.edges().is_empty()
+}
+
+test "wander uses most of its range, and never leaves it" (seed: u64) {
+  moved = shifts(Link { ..ideal, wander: 30_000, wander_period: 20, seed })
+  expect moved.all(shift => shift.abs() <= 30_000)
+  expect moved.any(shift => shift > 20_000) and moved.any(shift => shift < -20_000)
+}
+
+test "wander is smooth, and slower with a longer period" (seed: u64) {
+  link = Link { ..ideal, wander: 30_000, wander_period: each(100, 1000), seed }
+  edges = link.edges()
+  moved = shifts(link)
+
+  // A sine wave of this size and period would move by up to 2 pi times the wander in each period.
+  most_per_bit = 8 * link.wander / link.wander_period
+  for at in 1..edges.size {
+    expect (moved[at] - moved[at - 1]).abs() <= most_per_bit * (edges[at].bit - edges[at - 1].bit)
+  }
+}
+
+test "the wander peaks about once in each period" {
+  moved = shifts(Link { ..ideal, bits: 40_000, wander: 1_000_000_000, seed: each(1, 2, 3) })
+  var peaks = 0
+  for at in 2..moved.size {
+    if moved[at - 2] < moved[at - 1] and moved[at - 1] >= moved[at] { peaks += 1 }
+  }
+
+  expect 160 <= peaks <= 240
+}
+
+test "jitter is normal, with the standard deviation that was asked for" {
+  moved = shifts(Link { ..ideal, bits: 40_000, jitter: 1000, seed: each(1, 2, 3) })
+  expect (moved.sum() / moved.size).abs() <= 30
+  expect 980 <= (moved.sum(shift => shift * shift) / moved.size).isqrt() <= 1020
+  expect 670 <= 1000 * moved.count(shift => shift.abs() <= 1000) / moved.size <= 695
+}
+
+test "jitter and wander add up, and neither changes the other" (seed: u64) {
+  jittered = shifts(Link { ..ideal, jitter: 1000, seed })
+  wandering = shifts(Link { ..ideal, wander: 30_000, seed })
+  both = shifts(Link { ..ideal, jitter: 1000, wander: 30_000, seed })
+  expect both.size == jittered.size and both.size == wandering.size
+
+  // Each of the three was rounded to a femtosecond.
+  for at, shift in both { expect (shift - jittered[at] - wandering[at]).abs() <= 1 }
+}
+
+test "more bits continue the same signal, and another seed gives another" {
+  link = Link { ..ideal, jitter: 1000, wander: 30_000 }
+  edges = link.edges()
+  expect Link { ..link, bits: 3000 }.edges().first_items(edges.size) == edges
+  expect Link { ..link, seed: 2 }.edges() != edges
+}
+
+test "times stay exact with the longest unit interval" {
+  link = Link { ..ideal, jitter: 3, wander: 10 }
+  expect shifts(Link { ..link, unit_interval: Int.max_value() }) == shifts(link)
+}
+
+test "a shift that's too large to count is refused" {
+  expect Link { ..ideal, jitter: Int.max_value() }.edges() fails MovedTooFar {}
+}
