@@ -1,0 +1,38 @@
+// The window runs from 30 to 60.
+const typical = Mask { unit_interval: 100, setup: 20, hold: 10 }
+
+// Makes an eye in which bits 1, 2, 3 and so on have edges that are moved by these amounts.
+fn eye_of(shifts: [Int]) -> Eye {
+  edges = List.filled_by(shifts.size, at => {
+    Edge { bit: at + 1, time: i128(100 * (at + 1) + shifts[at]), is_rising: at % 2 == 0 }
+  })
+
+  Eye(typical, edges)
+}
+
+test "with no violations, the worst edge is the nearest on either side" {
+  expect eye_of([5, 20, -35]).summary() == [
+    "Violations: 0 of 3 edges",
+    "Worst margin: 5 fs, clear of the mask (bit 3, folded to 65 fs)",
+  ]
+}
+
+test "edges on the boundaries are counted, and the first wins a tie" {
+  expect eye_of([29, -40, 30, -39]).summary() == [
+    "Violations: 2 of 4 edges",
+    "Worst margin: 0 fs, exactly on the mask (bit 2, folded to 60 fs)",
+  ]
+}
+
+test "the worst violation is the deepest" {
+  expect eye_of([31, 0, 244, -42]).summary() == [
+    "Violations: 3 of 4 edges",
+    "Worst margin: -14 fs, inside the mask (bit 3, folded to 44 fs)",
+  ]
+}
+
+test "a signal may have one edge, or none" {
+  expect eye_of([0]).summary()[0] == "Violations: 0 of 1 edge"
+  expect eye_of([]).summary()
+    == ["Violations: 0 of 0 edges", "Worst margin: none, since the data never changes"]
+}
