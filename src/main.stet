@@ -1,12 +1,14 @@
-// The command: reads the options, generates the edges and reports on them.
+// The command: reads the options, generates the edges, saves the picture and prints the report.
 import cli
 import io
+import ./drawing
 import ./eye { Eye }
 import ./signal { BitCount, Link }
 import ./timing { Length, Mask, UnitInterval }
 
 // Shows how slow wander and random jitter eat a link's timing margin. FS is in femtoseconds.
 data Options {
+  out: cli.File,                  // where to save the SVG eye diagram
   unit_interval: UnitInterval,    // the length of one bit, with the clock edge in its middle
   setup: Length,                  // the window before the clock edge
   hold: Length,                   // the window after the clock edge
@@ -18,6 +20,7 @@ data Options {
 }
 
 Options is cli.Cli {
+  out as "-o --out FILE",
   unit_interval as "--ui FS",
   setup as "--setup FS",
   hold as "--hold FS",
@@ -48,6 +51,10 @@ fn main() -> u8 {
   }
 
   measured = Eye(options.mask(), edges)
+  io.save_with(options.out.path(), add => drawing.draw(measured, add)) catch e {
+    return io.report(1, "eye: the picture wasn't saved: {e}")
+  }
+
   for line in measured.summary() { Console.print(line) }
   0
 }

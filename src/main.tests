@@ -1,17 +1,18 @@
 // These tests run the real main on a simulated machine.
-import server/scenarios { CommandResult, run_command }
+import server/scenarios { CommandResult, check_all_or_nothing, read_file, run_command }
 
 fn with_tool(scene: fn()) { scenarios.run(main, autostart: false, scene) }
 
 fn refusal(arguments: Str) -> Text {
-  outcome = run_command(arguments)
+  outcome = run_command("-o eye.svg {arguments}")
   expect outcome.exit_code == 2 and outcome.stdout == ""
+  expect read_file("eye.svg") is none
   outcome.stderr.lines()[0]
 }
 
 test "ideal edges are all clear of the mask, or all exactly on it" with scenarios {
   with_tool(() => {
-    expect run_command("--ui 100 --setup 49 --hold 10 --bits 20") == CommandResult {
+    expect run_command("-o eye.svg --ui 100 --setup 49 --hold 10 --bits 20") == CommandResult {
       stdout: """
         Violations: 0 of 11 edges
         Worst margin: 1 fs, clear of the mask (bit 2, folded to 0 fs)
@@ -19,7 +20,7 @@ test "ideal edges are all clear of the mask, or all exactly on it" with scenario
         """,
     }
 
-    expect run_command("--ui 100 --setup 50 --hold 10 --bits 20") == CommandResult {
+    expect run_command("-o eye.svg --ui 100 --setup 50 --hold 10 --bits 20") == CommandResult {
       stdout: """
         Violations: 11 of 11 edges
         Worst margin: 0 fs, exactly on the mask (bit 2, folded to 0 fs)
@@ -44,5 +45,108 @@ test "a setting that's missing or makes no sense is refused" with scenarios {
       == "eye: --wander-period: has to be at least 1 (see --help)"
     expect refusal("{valid} --jitter {Int.max_value()}")
       == "eye: --jitter and --wander moved an edge by more than 2^63 fs"
+  })
+}
+
+const noisy = "--ui 1000 --setup 250 --hold 200 --bits 200 --jitter 40 --wander 250"
+
+fn picture(arguments: Str) -> Text {
+  expect run_command("-o eye.svg {arguments}").exit_code == 0
+  read_file("eye.svg") else panic("the picture wasn't saved")
+}
+
+test "the same inputs and seed give the same picture" (seed: u64) with scenarios {
+  with_tool(() => {
+    first = picture("{noisy} --seed {seed}")
+    expect picture("{noisy} --seed {seed +% 1}") != first
+    expect picture("{noisy} --seed {seed}") == first
+  })
+}
+
+test "there's no report if the picture can't be saved" with scenarios {
+  with_tool(() => {
+    expect run_command("-o missing/eye.svg {noisy}") == CommandResult {
+      exit_code: 1,
+      stderr: "eye: the picture wasn't saved: \"missing/eye.svg\": no such file or folder\n",
+    }
+  })
+}
+
+test "whatever fails, the picture is saved whole or not at all" with scenarios {
+  with_tool(() => check_all_or_nothing("-o eye.svg {noisy}"))
+}
+
+// With so few femtoseconds, edges often land on a boundary, and windows often wrap or overlap.
+type Few = Int where 0 <= it <= 12
+
+// Works out a margin from the spec's words, by trying every clock edge that's anywhere near.
+fn slow_margin(time: Int, unit_interval: Int, setup: Int, hold: Int) -> Int {
+  var least = Int.max_value()
+  for cycle in time / unit_interval - 20..=time / unit_interval + 20 {
+    clock = cycle * unit_interval + unit_interval / 2
+    to_boundary = min((time - (clock - setup)).abs(), (time - (clock + hold)).abs())
+    is_inside = clock - setup <= time <= clock + hold
+    least = min(least, if is_inside { -to_boundary } else { to_boundary })
+  }
+
+  least
+}
+
+fn slow_fold(time: Int, unit_interval: Int) -> Int {
+  var position = time
+  while position < 0 { position += unit_interval }
+  while position >= unit_interval { position -= unit_interval }
+  position
+}
+
+// Reads back the folded positions of the edges that a picture draws in one color.
+fn drawn_positions(svg: Str, color: Str, unit_interval: Int) -> List<Int> {
+  var positions = List<Int>(), is_in_color = false
+  for line in svg.lines() {
+    if line.starts_with("<g ") { is_in_color = line.contains(color) }
+    path = line.strip_prefix(`<path d="M`) else continue
+    start = path.cut(' ').0.to_float() else panic("a path begins with a number")
+    position = (start + 110.0) / 800.0 * F64(unit_interval)
+    if is_in_color {
+      positions.push(position.round().to_int() else panic("it's in the plot"))
+    }
+  }
+
+  positions
+}
+
+test "the report and the picture match a slow model" (
+  half_interval: Few,
+  is_odd: Bool,
+  setup: Few,
+  hold: Few,
+  jitter: Few,
+  wander: Few,
+  seed: u64,
+) with scenarios {
+  unit_interval = 2 * half_interval + if is_odd { 1 } else { 2 }
+  link = Link { unit_interval, bits: 80, jitter, wander, wander_period: 15, seed }
+  var red = List<Int>(), blue = List<Int>(), least = Int.max_value(), worst = ""
+  for edge in link.edges() {
+    margin = slow_margin(Int(edge.time), unit_interval, setup, hold)
+    position = slow_fold(Int(edge.time), unit_interval)
+    if margin <= 0 { red.push(position) } else { blue.push(position) }
+    if margin < least {
+      least = margin
+      side = if margin < 0 { "inside" } else if margin == 0 { "exactly on" } else { "clear of" }
+      worst = "{margin} fs, {side} the mask (bit {edge.bit}, folded to {position} fs)"
+    }
+  }
+
+  with_tool(() => {
+    mask = "--ui {unit_interval} --setup {setup} --hold {hold}"
+    noise = "--jitter {jitter} --wander {wander} --wander-period 15 --seed {seed}"
+    expect run_command("-o eye.svg --bits 80 {mask} {noise}") == CommandResult {
+      stdout: "Violations: {red.size} of {red.size + blue.size} edges\nWorst margin: {worst}\n",
+    }
+
+    svg = read_file("eye.svg") else panic("the picture wasn't saved")
+    expect drawn_positions(svg, "#ff3b3b", unit_interval) == red
+    expect drawn_positions(svg, "#4cc2ff", unit_interval) == blue
   })
 }

@@ -63,3 +63,23 @@ pub fn Mask.is_violated_at(self, time: i128) -> Bool {
 
   @margin(time) <= 0
 }
+
+// The positions from one to another, including both.
+pub data Span { from: Int, to: Int }
+
+// Returns the parts of the unit interval that the mask covers.
+pub fn Mask.spans(self) -> List<Span> {
+  claim never panics
+  claim every span in result { 0 <= span.from <= span.to <= @unit_interval }
+  claim every time: i128 {
+    @is_violated_at(time) == result.any(span => span.from <= fold(time, @unit_interval) <= span.to)
+  }
+
+  if @setup >= @unit_interval - @hold { return [Span { from: 0, to: @unit_interval }] }
+
+  // A window that runs off one end of the unit interval comes back in at the other.
+  from = fold(@clock() - @setup, @unit_interval)
+  to = fold(i128(@clock()) + @hold, @unit_interval)
+  if from <= to { return [Span { from, to }] }
+  [Span { from: 0, to }, Span { from, to: @unit_interval }]
+}

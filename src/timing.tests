@@ -35,3 +35,12 @@ test "the largest windows don't overflow" {
   expect Mask { unit_interval: 1, setup: most, hold: most }.margin(0) == -most
   expect Mask { unit_interval: most, setup: 0, hold: 0 }.margin(0) == most / 2
 }
+
+test "the mask wraps around the unit interval, or fills it" {
+  expect typical.spans() == [Span { from: 30, to: 60 }]
+  expect Mask { ..typical, setup: 60 }.spans()
+    == [Span { from: 0, to: 60 }, Span { from: 90, to: 100 }]
+  expect Mask { ..typical, hold: 50 }.spans()
+    == [Span { from: 0, to: 0 }, Span { from: 30, to: 100 }]
+  expect Mask { ..typical, setup: 90 }.spans() == [Span { from: 0, to: 100 }]
+}

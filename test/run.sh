@@ -2,10 +2,10 @@
 # Runs the built program, $PROGRAM, in an empty folder.
 set -eu
 
-"$PROGRAM" --ui 100 --setup 50 --hold 10 --bits 20 > report
+"$PROGRAM" -o eye.svg --ui 100 --setup 50 --hold 10 --bits 20 > report
 grep -qx 'Violations: 11 of 11 edges' report
 
 code=0
-"$PROGRAM" --ui 0 --setup 1 --hold 1 2> error || code=$?
+"$PROGRAM" -o eye.svg --ui 0 --setup 1 --hold 1 2> error || code=$?
 [ "$code" = 2 ]
 grep -q 'has to be at least 1' error

@@ -1,0 +1,23 @@
+// One femtosecond is 8 pixels, and the window runs from 30 to 60.
+const typical = Mask { unit_interval: 100, setup: 20, hold: 10 }
+
+test "an edge is centered on its folded position" {
+  expect edge_path(Edge { bit: 3, time: 330, is_rising: true }, typical)
+    == "M130.00 360c110 0 110 -320 220 -320"
+  expect edge_path(Edge { bit: 3, time: 260, is_rising: false }, typical)
+    == "M370.00 40c110 0 110 320 220 320"
+}
+
+test "an edge near one side comes back in at the other" {
+  expect edge_path(Edge { bit: 1, time: 100, is_rising: false }, typical)
+    == "M-110.00 40c110 0 110 320 220 320M690.00 40c110 0 110 320 220 320"
+  expect edge_path(Edge { bit: 1, time: 99, is_rising: false }, typical)
+    == "M682.00 40c110 0 110 320 220 320M-118.00 40c110 0 110 320 220 320"
+}
+
+test "the mask and the clock edge are drawn to the same scale" {
+  overlay = mask_overlay(typical)
+  expect overlay.text().contains(`points="240.00,-1 480.00,-1 480.00,401 240.00,401"`)
+  expect overlay.text().contains(`x1="400.00" x2="400.00"`)
+  expect mask_overlay(Mask { ..typical, setup: 60 }).text().count("<polygon") == 2
+}
