@@ -1,10 +1,12 @@
 // Draws an eye diagram as SVG. Red is kept for violating edges, with one element for each.
 import markup
 import ./eye { Eye }
-import ./signal { Edge }
+import ./signal { Edge, Link }
 import ./timing { Mask }
 
 // The plot is one unit interval wide. Inside it, coordinates start from its top left corner.
+const plot_left = 80
+const plot_top = 120
 const plot_width = 800
 const plot_height = 400
 const high = 40
@@ -14,25 +16,33 @@ const threshold = plot_height / 2
 // How far an edge's curve reaches to each side of its crossing. It's only for looks.
 const reach = 110
 
+const mask_color = "#ffd24d"
+const label_color = "#aab6c8"
+
 table Ink | color: Str {
   blue    | "#4cc2ff"
   red     | "#ff3b3b"
 }
 
 // Passes the picture to `add` a piece at a time, so that a large one is never held in memory.
-pub fn draw<E>(measured: Eye, add: fn([u8]) fails E) {
-  add(opening().xml())
+pub fn draw<E>(measured: Eye, link: Link, add: fn([u8]) fails E) {
+  add(opening(measured).xml())
   draw_edges(measured.clear, :blue, measured.mask, add)
   add(mask_overlay(measured.mask).xml())
   draw_edges(measured.violating, :red, measured.mask, add)
-  add(closing().xml())
+  add(closing(measured, link).xml())
 }
 
-fn opening() -> Html {
+// Begins the picture, and then the plot inside it, which clips whatever is drawn past its sides.
+fn opening(measured: Eye) -> Html {
+  [count, margin] = measured.summary()
   """
-    <svg xmlns="http://www.w3.org/2000/svg" width="960" height="640" viewBox="0 0 960 640" font-family="sans-serif" font-size="14">
-    <rect width="960" height="640" fill="#161d29"/>
-    <svg x="100" y="120" width="{plot_width}" height="{plot_height}">
+    <svg xmlns="http://www.w3.org/2000/svg" width="960" height="660" viewBox="0 0 960 660" font-family="sans-serif" font-size="14" fill="{label_color}">
+    <title>Eye diagram</title>
+    <rect width="960" height="660" fill="#161d29"/>
+    <text x="{plot_left}" y="44" font-size="24" fill="#ffffff">{count}</text>
+    <text x="{plot_left}" y="70">{margin}</text>
+    <svg x="{plot_left}" y="{plot_top}" width="{plot_width}" height="{plot_height}">
     <rect width="{plot_width}" height="{plot_height}" fill="#090d14"/>
     <line y1="{high}" x2="{plot_width}" y2="{high}" stroke="{Ink.blue.color}" stroke-width="2"/>
     <line y1="{low}" x2="{plot_width}" y2="{low}" stroke="{Ink.blue.color}" stroke-width="2"/>
@@ -40,7 +50,16 @@ fn opening() -> Html {
     """
 }
 
-fn closing() -> Html { "</svg>\n</svg>\n" }
+// Ends the plot, labels it and ends the picture.
+fn closing(measured: Eye, link: Link) -> Html {
+  """
+    </svg>
+    <g transform="translate({plot_left} {plot_top})">
+    {axes(measured.mask)}{worst_ring(measured)}{caption(measured.mask, link)}</g>
+    </svg>
+
+    """
+}
 
 fn x_of(position: Int, mask: Mask) -> F64 {
   F64(plot_width) * F64(position) / F64(mask.unit_interval)
@@ -58,20 +77,22 @@ fn mask_overlay(mask: Mask) -> Html {
 
     // Unlike a rect, a polygon still shows its outline if it has no width.
     overlay.push("""
-      <polygon points="{from},-1 {to},-1 {to},{plot_height + 1} {from},{plot_height + 1}" fill="#ffd24d" fill-opacity="0.13" stroke="#ffd24d"/>
+      <polygon points="{from},-1 {to},-1 {to},{plot_height + 1} {from},{plot_height + 1}" fill="{mask_color}" fill-opacity="0.13" stroke="{mask_color}"/>
 
       """)
   }
 
   clock = x_of(mask.clock(), mask).to_fixed(2)
   """
-    {overlay}<line x1="{clock}" x2="{clock}" y2="{plot_height}" stroke="#ffd24d" stroke-dasharray="6 5"/>
-    <line y1="{threshold}" x2="{plot_width}" y2="{threshold}" stroke="#c5cfdd" stroke-dasharray="2 4"/>
+    {overlay}<line x1="{clock}" x2="{clock}" y2="{plot_height}" stroke="{mask_color}" stroke-dasharray="6 5"/>
+    <line y1="{threshold}" x2="{plot_width}" y2="{threshold}" stroke="{label_color}" stroke-dasharray="2 4"/>
 
     """
 }
 
 fn draw_edges<E>(edges: [Edge], ink: Ink, mask: Mask, add: fn([u8]) fails E) {
+  proved require every edge in edges { (ink == :red) == mask.is_violated_at(edge.time) }
+
   group: Html = """
     <g fill="none" stroke="{ink.color}" stroke-opacity="{opacity(edges.size).to_fixed(2)}" stroke-width="1.2">
 
@@ -102,4 +123,44 @@ fn edge_path(edge: Edge, mask: Mask) -> Text {
 fn curve(crossing: F64, is_rising: Bool) -> Text {
   (start, rise) = if is_rising { (low, high - low) } else { (high, low - high) }
   "M{(crossing - F64(reach)).to_fixed(2)} {start}c{reach} 0 {reach} {rise} {2 * reach} {rise}"
+}
+
+fn axes(mask: Mask) -> Html {
+  var ticks = List<Html>()
+  for tenth in 0..=10 {
+    x = plot_width * tenth / 10
+    ticks.push("""
+      <line x1="{x}" y1="{plot_height}" x2="{x}" y2="{plot_height + 6}" stroke="{label_color}"/>
+      <text x="{x}" y="{plot_height + 22}" text-anchor="middle">{F64(tenth) / 10.0}</text>
+
+      """)
+  }
+
+  """
+    {ticks}<text x="{plot_width / 2}" y="{plot_height + 46}" text-anchor="middle">Position in the unit interval of {mask.unit_interval} fs</text>
+    <text x="{x_of(mask.clock(), mask).to_fixed(2)}" y="-10" text-anchor="middle" fill="{mask_color}">setup ‹ clock edge › hold</text>
+    <text x="-8" y="{high + 5}" text-anchor="end">high</text>
+    <text x="-8" y="{threshold + 5}" text-anchor="end">50%</text>
+    <text x="-8" y="{low + 5}" text-anchor="end">low</text>
+
+    """
+}
+
+fn worst_ring(measured: Eye) -> Html {
+  worst = measured.worst() else return ""
+  x = crossing_x(worst, measured.mask).to_fixed(2)
+  """
+    <circle cx="{x}" cy="{threshold}" r="7" fill="none" stroke="#ffffff" stroke-width="2"/>
+
+    """
+}
+
+// Says how to read the picture, and gives the settings that would make it again.
+fn caption(mask: Mask, link: Link) -> Html {
+  """
+    <text y="{plot_height + 80}">An edge is red if it crosses 50% inside the yellow mask or on its boundary. The ring marks the worst edge.</text>
+    <text y="{plot_height + 102}" font-size="12">setup {mask.setup} fs · hold {mask.hold} fs · bits {link.bits} · seed {link.seed}</text>
+    <text y="{plot_height + 120}" font-size="12">jitter {link.jitter} fs RMS · wander up to {link.wander} fs · wander period {link.wander_period} bits</text>
+
+    """
 }

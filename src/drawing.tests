@@ -21,3 +21,12 @@ test "the mask and the clock edge are drawn to the same scale" {
   expect overlay.text().contains(`x1="400.00" x2="400.00"`)
   expect mask_overlay(Mask { ..typical, setup: 60 }).text().count("<polygon") == 2
 }
+
+test "the ring is around the worst edge, if there is one" {
+  edges = [
+    Edge { bit: 1, time: 110, is_rising: true },
+    Edge { bit: 2, time: 225, is_rising: false },
+  ]
+  expect worst_ring(Eye(typical, edges)).text().contains(`cx="200.00" cy="200"`)
+  expect worst_ring(Eye(typical, [])).text() == ""
+}

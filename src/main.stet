@@ -46,12 +46,13 @@ fn Options.mask(self) -> Mask {
 
 fn main() -> u8 {
   options = cli.read<Options>("eye") catch e { return cli.report(e) }
-  edges = options.link().edges() catch signal.MovedTooFar {} {
+  link = options.link()
+  edges = link.edges() catch signal.MovedTooFar {} {
     return io.report(2, "eye: --jitter and --wander moved an edge by more than 2^63 fs")
   }
 
   measured = Eye(options.mask(), edges)
-  io.save_with(options.out.path(), add => drawing.draw(measured, add)) catch e {
+  io.save_with(options.out.path(), add => drawing.draw(measured, link, add)) catch e {
     return io.report(1, "eye: the picture wasn't saved: {e}")
   }
 

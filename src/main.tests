@@ -63,6 +63,19 @@ test "the same inputs and seed give the same picture" (seed: u64) with scenarios
   })
 }
 
+test "the picture carries the report and the settings" with scenarios {
+  with_tool(() => {
+    svg = picture("{noisy} --seed 7")
+    for line in run_command("-o eye.svg {noisy} --seed 7").stdout.lines() {
+      expect svg.contains(">{line}<")
+    }
+
+    expect svg.contains("unit interval of 1000 fs")
+    expect svg.contains("setup 250 fs · hold 200 fs · bits 200 · seed 7")
+    expect svg.contains("jitter 40 fs RMS · wander up to 250 fs · wander period 200 bits")
+  })
+}
+
 test "there's no report if the picture can't be saved" with scenarios {
   with_tool(() => {
     expect run_command("-o missing/eye.svg {noisy}") == CommandResult {
