@@ -17,3 +17,18 @@
 4. No edge has less margin than the one that's reported as the worst.
 5. The same inputs and seed give the same picture.
 6. Wander is smooth, and never moves an edge further than I asked for.
+
+## Other rules
+- Bits count from 0, and bit n ideally begins at n unit intervals. Bit 0 has no edge, and nor does
+  a bit that repeats the one before. With no edges, the report says that there's no worst margin.
+- Each edge's time is rounded to the nearest femtosecond before it's folded.
+- A window may reach past the end of the unit interval, and then wraps around. If windows overlap,
+  an edge's margin is measured in the one that it's deepest in.
+- If edges tie for the worst margin, the one with the lowest bit is reported.
+- With one seed, changing the jitter or the wander leaves the other and the bits as they were, and
+  more bits continue the same signal.
+- An edge's slope is only for looks. A blue edge's tail may enter the mask, since it's timed where
+  it crosses 50%.
+- A run in which an edge moves by more than 2^63 fs is refused as a bad option.
+- The picture replaces any file of that name, and can't go to a pipe. The report is printed only
+  once the picture is saved.
