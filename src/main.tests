@@ -1,4 +1,6 @@
 // These tests run the real main on a simulated machine.
+import codec
+import sha256
 import server/scenarios { CommandResult, check_all_or_nothing, read_file, run_command }
 
 fn with_tool(scene: fn()) { scenarios.run(main, autostart: false, scene) }
@@ -60,6 +62,41 @@ test "the same inputs and seed give the same picture" (seed: u64) with scenarios
     first = picture("{noisy} --seed {seed}")
     expect picture("{noisy} --seed {seed +% 1}") != first
     expect picture("{noisy} --seed {seed}") == first
+  })
+}
+
+// Users save seeds, so the pictures in the next three tests should only ever change on purpose. If
+// the signal in signal.tests is still the same, then only the drawing has changed.
+const known_picture: Str = embed "golden/noisy.svg"
+const readme: Str = embed "../README.md"
+
+fn fingerprint(svg: Str) -> Text { codec.hex(sha256.sha256(svg)) }
+
+test "a saved seed gives the picture that it always has" with scenarios {
+  with_tool(() => {
+    noise = "--jitter 60 --wander 400 --wander-period 20 --seed 7"
+    expect picture("--ui 1000 --setup 120 --hold 200 --bits 60 {noise}") == known_picture
+  })
+}
+
+test "README.md's example gives its report, and the picture that it always has" with scenarios {
+  (_, some(example)) = readme.cut_text("$ out/eye ") else panic("README.md has an example")
+  [command, more_options, count, margin, ..] = example.lines() else panic("it has four lines")
+  with_tool(() => {
+    expect run_command("{command.trim_suffix(`\`)}{more_options.trim()}")
+      == CommandResult { stdout: "{count.trim()}\n{margin.trim()}\n" }
+    expect fingerprint(read_file("eye.svg") else panic("the picture wasn't saved"))
+      == "21fe37a4b7678de4e543dae1d1f79507b04c5473ede5c0d90769134b28505181"
+  })
+}
+
+test "the defaults are those in README.md, and give the picture that they always have"
+    with scenarios {
+  with_tool(() => {
+    mask = "--ui 100000 --setup 25000 --hold 20000"
+    svg = picture(mask)
+    expect svg == picture("{mask} --bits 1000 --jitter 0 --wander 0 --wander-period 200 --seed 0")
+    expect fingerprint(svg) == "9f36cf6d26bb2d2ece415b31a59ee267dfb0c1ef3f3e8cae6bed03e302c6c6d4"
   })
 }
 

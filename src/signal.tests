@@ -78,6 +78,32 @@ test "more bits continue the same signal, and another seed gives another" {
   expect Link { ..link, seed: 2 }.edges() != edges
 }
 
+// Users save seeds. This fails if a change here, or in the toolchain's noise or random numbers,
+// moves their edges by even a femtosecond.
+test "a saved seed gives the edges that it always has" {
+  link = Link {
+    unit_interval: 1_000_000_000,
+    bits: 12,
+    jitter: 10_000_000,
+    wander: 300_000_000,
+    wander_period: 5,
+    seed: 0,
+  }
+
+  expect link.edges() == [
+    Edge { bit: 2, time: 2_275_657_710, is_rising: true },
+    Edge { bit: 4, time: 4_155_816_835, is_rising: false },
+    Edge { bit: 6, time: 5_935_391_458, is_rising: true },
+    Edge { bit: 7, time: 7_050_910_134, is_rising: false },
+    Edge { bit: 10, time: 9_798_425_945, is_rising: true },
+  ]
+  expect Link { ..link, seed: u64.max_value() }.edges() == [
+    Edge { bit: 6, time: 6_134_089_057, is_rising: true },
+    Edge { bit: 7, time: 7_234_558_935, is_rising: false },
+    Edge { bit: 10, time: 9_723_695_485, is_rising: true },
+  ]
+}
+
 test "times stay exact with the longest unit interval" {
   link = Link { ..ideal, jitter: 3, wander: 10 }
   expect shifts(Link { ..link, unit_interval: Int.max_value() }) == shifts(link)

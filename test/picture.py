@@ -1,5 +1,6 @@
 #!/usr/bin/env python3
 """Reads the built program's pictures with an XML parser, and compares them with its reports."""
+import hashlib
 import os
 import re
 import subprocess
@@ -32,6 +33,12 @@ def check(arguments):
 
 red, blue = check("--ui 100000 --setup 25000 --hold 20000 --bits 1000000 --jitter 4000 --wander 24000")
 assert 0 < red < blue
+
+# The optimized build gives the picture that this seed always has.
+with open("eye.svg", "rb") as saved:
+    fingerprint = hashlib.sha256(saved.read()).hexdigest()
+assert (red, blue) == (7441, 492865), f"a million bits now give {red} red edges and {blue} blue"
+assert fingerprint == "5084177ae18f6f4c37a43abc6acc94d3e29254c037530a57afd85ac4bf22288f", fingerprint
 
 assert check("--ui 100 --setup 10 --hold 10 --bits 1") == (0, 0)
 
