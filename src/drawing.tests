@@ -19,7 +19,13 @@ test "the mask and the clock edge are drawn to the same scale" {
   overlay = mask_overlay(typical)
   expect overlay.text().contains(`points="240.00,-1 480.00,-1 480.00,401 240.00,401"`)
   expect overlay.text().contains(`x1="400.00" x2="400.00"`)
-  expect mask_overlay(Mask { ..typical, setup: 60 }).text().count("<polygon") == 2
+}
+
+test "a mask that wraps is drawn at both sides" {
+  overlay = mask_overlay(Mask { ..typical, setup: 60 })
+  expect overlay.text().count("<polygon") == 2
+  expect overlay.text().contains(`points="0.00,-1 480.00,-1 480.00,401 0.00,401"`)
+  expect overlay.text().contains(`points="720.00,-1 800.00,-1 800.00,401 720.00,401"`)
 }
 
 test "the ring is around the worst edge, if there is one" {

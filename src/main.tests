@@ -2,6 +2,7 @@
 import codec
 import sha256
 import server/scenarios { CommandResult, check_all_or_nothing, read_file, run_command }
+import ./read_back { Curve }
 
 fn with_tool(scene: fn()) { scenarios.run(main, autostart: false, scene) }
 
@@ -149,20 +150,43 @@ fn slow_fold(time: Int, unit_interval: Int) -> Int {
   position
 }
 
-// Reads back the folded positions of the edges that a picture draws in one color.
-fn drawn_positions(svg: Str, color: Str, unit_interval: Int) -> List<Int> {
-  var positions = List<Int>(), is_in_color = false
-  for line in svg.lines() {
-    if line.starts_with("<g ") { is_in_color = line.contains(color) }
-    path = line.strip_prefix(`<path d="M`) else continue
-    start = path.cut(' ').0.to_float() else panic("a path begins with a number")
-    position = (start + 110.0) / 800.0 * F64(unit_interval)
-    if is_in_color {
-      positions.push(position.round().to_int() else panic("it's in the plot"))
+// An edge repeats in every unit interval, and the plot shows each copy that reaches into it. A
+// curve reaches 110/800 of a unit interval to each side.
+fn slow_curves(position: Int, is_rising: Bool, unit_interval: Int) -> List<Curve> {
+  [position - unit_interval, position, position + unit_interval]
+    .filter(crossing => -110 * unit_interval < 800 * crossing < (800 + 110) * unit_interval)
+    .map(crossing => Curve { crossing, is_rising })
+}
+
+// Tries each half femtosecond, so that a mask can't be too wide or too narrow between whole ones.
+fn expect_mask(drawn: read_back.Picture, unit_interval: Int, setup: Int, hold: Int) {
+  clock = unit_interval / 2
+  expect drawn.clock_lines == [clock]
+  expect drawn.mask.all(((from, to)) => 0 <= from <= to <= unit_interval)
+  for half in 0..2 * unit_interval {
+    var is_in_window = false
+    for cycle in -20..=20 {
+      tick = cycle * unit_interval + clock
+      if 2 * (tick - setup) <= half <= 2 * (tick + hold) { is_in_window = true }
+    }
+
+    layers = drawn.mask.count(((from, to)) => 2 * from <= half <= 2 * to)
+    expect layers == if is_in_window { 1 } else { 0 }
+  }
+}
+
+test "every small mask is drawn over its windows, whether it wraps, fills the plot or has no width" {
+  unit_interval = each(1..=8)
+  for setup in 0..=9 {
+    for hold in 0..=9 {
+      link = Link { unit_interval, bits: 1, jitter: 0, wander: 0, wander_period: 1, seed: 0 }
+      var svg = List<u8>()
+      drawing.draw(Eye(Mask { unit_interval, setup, hold }, []), link, piece => svg.extend(piece))
+      drawn = read_back.picture(svg.utf8() else panic("it's text"), unit_interval)
+      expect_mask(drawn, unit_interval, setup, hold)
+      expect drawn.rings.is_empty()
     }
   }
-
-  positions
 }
 
 test "the report and the picture match a slow model" (
@@ -176,13 +200,16 @@ test "the report and the picture match a slow model" (
 ) with scenarios {
   unit_interval = 2 * half_interval + if is_odd { 1 } else { 2 }
   link = Link { unit_interval, bits: 80, jitter, wander, wander_period: 15, seed }
-  var red = List<Int>(), blue = List<Int>(), least = Int.max_value(), worst = ""
+  var red = List<List<Curve>>(), blue = List<List<Curve>>()
+  var least = Int.max_value(), worst = "", ring = 0
   for edge in link.edges() {
     margin = slow_margin(Int(edge.time), unit_interval, setup, hold)
     position = slow_fold(Int(edge.time), unit_interval)
-    if margin <= 0 { red.push(position) } else { blue.push(position) }
+    curves = slow_curves(position, edge.is_rising, unit_interval)
+    if margin <= 0 { red.push(curves) } else { blue.push(curves) }
     if margin < least {
       least = margin
+      ring = position
       side = if margin < 0 { "inside" } else if margin == 0 { "exactly on" } else { "clear of" }
       worst = "{margin} fs, {side} the mask (bit {edge.bit}, folded to {position} fs)"
     }
@@ -196,7 +223,10 @@ test "the report and the picture match a slow model" (
     }
 
     svg = read_file("eye.svg") else panic("the picture wasn't saved")
-    expect drawn_positions(svg, "#ff3b3b", unit_interval) == red
-    expect drawn_positions(svg, "#4cc2ff", unit_interval) == blue
+    drawn = read_back.picture(svg, unit_interval)
+    expect drawn.red == red
+    expect drawn.blue == blue
+    expect drawn.rings == [ring]
+    expect_mask(drawn, unit_interval, setup, hold)
   })
 }
