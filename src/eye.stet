@@ -28,7 +28,7 @@ pub fn Eye.new(mask: Mask, edges: [Edge]) -> Eye {
 
 pub fn Eye.edge_count(self) -> Int { @clear.size + @violating.size }
 
-// Returns the edge with the least margin, or the first of them if there's a tie.
+// Returns the edge with the least margin, or the one with the lowest bit if there's a tie.
 pub fn Eye.worst(self) -> Edge? {
   claim (result is none) == (@clear.is_empty() and @violating.is_empty())
   claim if result is some(worst) {
@@ -37,11 +37,18 @@ pub fn Eye.worst(self) -> Edge? {
       and (every edge in @violating { @mask.margin(worst.time) <= @mask.margin(edge.time) })
   }
 
+  // The lowest bit wins a tie, whatever order the edges are in.
+  claim if result is some(worst) {
+    every edge in @clear + @violating {
+      if @mask.margin(edge.time) == @mask.margin(worst.time) { worst.bit <= edge.bit }
+    }
+  }
+
   // The worst edge is never said to be clear while another violates the mask.
   claim if result is some(worst) { (@mask.margin(worst.time) > 0) == @violating.is_empty() }
 
   candidates = if @violating.is_empty() { @clear[..] } else { @violating[..] }
-  candidates.min_by(edge => @mask.margin(edge.time))
+  candidates.min_by(edge => (@mask.margin(edge.time), edge.bit))
 }
 
 // Returns the two lines of the report.

@@ -24,6 +24,16 @@ test "edges on the boundaries are counted, and the first wins a tie" {
   ]
 }
 
+test "the lowest bit wins a tie, even if its edge is later in time and in the list" {
+  position = each(10, 30, 40)
+  edges = [
+    Edge { bit: 2, time: i128(100 + position), is_rising: false },
+    Edge { bit: 1, time: i128(200 + position), is_rising: true },
+    Edge { bit: 3, time: i128(300 + position), is_rising: true },
+  ]
+  expect Eye(typical, edges).worst()?.bit == 1
+}
+
 test "the worst violation is the deepest" {
   expect eye_of([31, 0, 244, -42]).summary() == [
     "Violations: 3 of 4 edges",
