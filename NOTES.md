@@ -29,6 +29,7 @@
   more bits continue the same signal.
 - An edge's slope is only for looks. A blue edge's tail may enter the mask, since it's timed where
   it crosses 50%.
-- A run in which an edge moves by more than 2^63 fs is refused as a bad option.
+- A run in which an edge moves by more than 2^63 fs, by its jitter alone or with its wander, is
+  refused as a bad option.
 - The picture replaces any file of that name, and can't go to a pipe. The report is printed only
   once the picture is saved.

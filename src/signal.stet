@@ -33,12 +33,24 @@ pub fn Link.edges(self) -> List<Edge> {
     if is_high == was_high { continue }
     was_high = is_high
 
-    shift = @wander_at(bit) + F64(@jitter) * jitters.normal()
-    whole_shift = shift.round().to_int() else fail MovedTooFar {}
-    edges.push(Edge { bit, time: i128(bit) * @unit_interval + whole_shift, is_rising: is_high })
+    shift = @shift_at(bit, jitters.normal())
+    edges.push(Edge { bit, time: i128(bit) * @unit_interval + shift, is_rising: is_high })
   }
 
   edges
+}
+
+// Returns the sum of a bit's jitter and wander, to the nearest femtosecond. `deviation` is the
+// jitter, in standard deviations.
+fn Link.shift_at(self, bit: Int, deviation: F64) -> Int {
+  jitter = F64(@jitter) * deviation
+  whole_jitter = jitter.round().to_int() else fail MovedTooFar {}
+
+  // Only the jitter's fraction is added as a float, or a huge shift would round a small one. The
+  // limit is for a wander over 2^53 fs, which a float may round up.
+  fraction = jitter - jitter.round()
+  whole_wander = (@wander_at(bit) + fraction).round().to_int_clamped(-@wander, @wander)
+  whole_jitter.checked_add(whole_wander) else fail MovedTooFar {}
 }
 
 // The line through the noise that the wander follows. It misses the origin, where the noise is zero

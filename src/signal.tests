@@ -32,6 +32,37 @@ test "wander uses most of its range, and never leaves it" (seed: u64) {
   expect moved.any(shift => shift > 20_000) and moved.any(shift => shift < -20_000)
 }
 
+test "wander stays in its range, at any strength and period" (seed: u64) {
+  for wander in [1, 2, 3, 7, 30_000, (1 << 53) + 3, (1 << 62) - 1, Int.max_value()] {
+    for wander_period in [1, 2, 3, 200, Int.max_value()] {
+      moved = shifts(Link { ..ideal, bits: 200, wander, wander_period, seed })
+      expect moved.all(shift => -wander <= shift <= wander)
+    }
+  }
+}
+
+test "wander stays in its range beside a huge jitter" {
+  link = Link { ..ideal, jitter: 1 << 55, wander_period: 20 }
+  jittered = shifts(link)
+  for at, shift in shifts(Link { ..link, wander: 5 }) { expect (shift - jittered[at]).abs() <= 5 }
+}
+
+test "a wander of a few femtoseconds reaches both its limits, even at the shortest periods" {
+  link = Link { ..ideal, wander: each(1, 2, 3), wander_period: each(1, 2), seed: each(1, 2, 3) }
+  moved = shifts(link)
+  expect moved.min() == -link.wander and moved.max() == link.wander
+}
+
+// A test of the range alone would pass if the wander were too strong, and cut off at its limit.
+test "wander keeps its shape at any strength, and isn't cut off" (seed: u64) {
+  link = Link { ..ideal, bits: 300, wander_period: each(1, 2, 200), seed }
+  small = shifts(Link { ..link, wander: 1 << 20 })
+  for at, shift in shifts(Link { ..link, wander: 1 << 62 }) {
+    expect shift.abs() < 1 << 62
+    expect (shift - small[at] * (1 << 42)).abs() <= 1 << 41
+  }
+}
+
 test "wander is smooth, and slower with a longer period" (seed: u64) {
   link = Link { ..ideal, wander: 30_000, wander_period: each(100, 1000), seed }
   edges = link.edges()
@@ -69,6 +100,22 @@ test "jitter and wander add up, and neither changes the other" (seed: u64) {
 
   // Each of the three was rounded to a femtosecond.
   for at, shift in both { expect (shift - jittered[at] - wandering[at]).abs() <= 1 }
+}
+
+test "a huge jitter doesn't swallow a small wander, nor the other way round" {
+  (jitter, wander) = each((1 << 60, 30), (30, 1 << 60))
+  jittered = shifts(Link { ..ideal, jitter })
+  wandering = shifts(Link { ..ideal, wander })
+  for at, shift in shifts(Link { ..ideal, jitter, wander }) {
+    expect (shift - jittered[at] - wandering[at]).abs() <= 1
+  }
+}
+
+test "an edge is at the nearest femtosecond to its jitter and wander together" {
+  link = Link { ..ideal, jitter: 2, wander: 3, wander_period: 20 }
+  scale = 1_000_000
+  fine = shifts(Link { ..link, jitter: link.jitter * scale, wander: link.wander * scale })
+  for at, shift in shifts(link) { expect (shift * scale - fine[at]).abs() <= scale / 2 }
 }
 
 test "more bits continue the same signal, and another seed gives another" {
@@ -111,4 +158,9 @@ test "times stay exact with the longest unit interval" {
 
 test "a shift that's too large to count is refused" {
   expect Link { ..ideal, jitter: Int.max_value() }.edges() fails MovedTooFar {}
+
+  // Each of these fits by itself.
+  expect Link { ..ideal, jitter: 1 << 60 }.edges() succeeds
+  expect Link { ..ideal, wander: Int.max_value() }.edges() succeeds
+  expect Link { ..ideal, jitter: 1 << 60, wander: Int.max_value() }.edges() fails MovedTooFar {}
 }
