@@ -26,7 +26,7 @@ An edge's margin is its distance from the mask. It's negative inside the mask, a
 boundary, which counts as a violation. The exit code is 0 whether or not there are violations, 1 if
 the picture can't be saved, and 2 for a bad option.
 
-A million bits take about half a second and 25 MB of memory, and make a 34 MB picture. All three
+A million bits take about half a second and 35 MB of memory, and make a 34 MB picture. All three
 grow in proportion to the bits.
 
 ## What's proved

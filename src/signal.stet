@@ -21,28 +21,80 @@ pub data Edge { bit: Int, time: i128, is_rising: Bool }
 // Jitter or wander moved an edge by more femtoseconds than an Int holds, which is over two hours.
 pub data MovedTooFar {}
 
-// Returns an edge for each bit that differs from the one before, in the order of the bits.
-pub fn Link.edges(self) -> List<Edge> {
-  // Nothing but the seed decides what's drawn from these. So a user who changes one setting sees
-  // the effect of that setting alone.
-  var levels = random.stream(@seed, 0), jitters = random.stream(@seed, 1)
+// A change of level, before it's given a time. `deviation` is its jitter, in standard deviations.
+data Change { bit: Int, is_rising: Bool, deviation: F64 }
 
-  var edges = List<Edge>(), was_high = levels.chance(0.5)
-  for bit in 1..@bits {
+// Returns a change for each bit that differs from the one before. No other setting gets here, so a
+// user who changes the jitter or the wander sees the effect of that setting alone.
+fn changes(seed: u64, bits: BitCount) -> List<Change> {
+  claim every change in result { 1 <= change.bit < bits }
+  claim every at in 1..result.size {
+    result[at - 1].bit < result[at].bit and result[at - 1].is_rising != result[at].is_rising
+  }
+
+  var levels = random.stream(seed, 0), jitters = random.stream(seed, 1)
+  var found = List<Change>(), was_high = levels.chance(0.5)
+  for bit in 1..bits {
+    invariant if found.last() is some(last) { last.bit < bit and last.is_rising == was_high }
+
     is_high = levels.chance(0.5)
     if is_high == was_high { continue }
     was_high = is_high
-
-    shift = @shift_at(bit, jitters.normal())
-    edges.push(Edge { bit, time: i128(bit) * @unit_interval + shift, is_rising: is_high })
+    found.push(Change { bit, is_rising: is_high, deviation: jitters.normal() })
   }
 
-  edges
+  found
+}
+
+// Returns an edge for each bit that differs from the one before.
+pub fn Link.edges(self) -> List<Edge> {
+  // The edges are in the order of their bits, with at most one each, and rise and fall in turn.
+  claim if succeeds {
+    every edge in result { 1 <= edge.bit < @bits }
+  }
+
+  claim if succeeds {
+    every at in 1..result.size {
+      result[at - 1].bit < result[at].bit and result[at - 1].is_rising != result[at].is_rising
+    }
+  }
+
+  // With no jitter, no edge is further from its ideal time than the wander that was asked for.
+  claim if succeeds and @jitter == 0 {
+    every edge in result { (edge.time - edge.bit * @unit_interval).abs() <= @wander }
+  }
+
+  changes(@seed, @bits).map(change => Edge {
+    bit: change.bit,
+    time: i128(change.bit) * @unit_interval + @shift_at(change.bit, change.deviation),
+    is_rising: change.is_rising,
+  })
+}
+
+// Whatever the jitter, no edge is further than asked from where it would be with no wander.
+pub proof fn wander_stays_in_range(link: Link) {
+  claim if link.edges() returns moved and Link { ..link, wander: 0 }.edges() returns still {
+    moved.size == still.size
+      and every at in 0..moved.size { (moved[at].time - still[at].time).abs() <= link.wander }
+  }
+}
+
+// Links that share a seed and a number of bits send the same bits.
+pub proof fn noise_leaves_the_bits_alone(a: Link, b: Link) {
+  require a.seed == b.seed, a.bits == b.bits
+
+  claim if a.edges() returns first and b.edges() returns second {
+    first.size == second.size and every at in 0..first.size {
+      first[at].bit == second[at].bit and first[at].is_rising == second[at].is_rising
+    }
+  }
 }
 
 // Returns the sum of a bit's jitter and wander, to the nearest femtosecond. `deviation` is the
 // jitter, in standard deviations.
 fn Link.shift_at(self, bit: Int, deviation: F64) -> Int {
+  claim if @jitter == 0 and succeeds { result.abs() <= @wander }
+
   jitter = F64(@jitter) * deviation
   whole_jitter = jitter.round().to_int() else fail MovedTooFar {}
 
