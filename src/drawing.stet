@@ -33,6 +33,42 @@ pub fn draw<E>(measured: Eye, link: Link, add: fn([u8]) fails E) {
   add(closing(measured, link).xml())
 }
 
+// Returns every piece that `draw` passes on. Only tests call this, but its claims are about `draw`,
+// which can't describe what it gives to a callback.
+pub fn pieces(measured: Eye, link: Link) -> List<List<u8>> {
+  spec mask = measured.mask
+  spec first_blue = 2
+  spec after_blue = first_blue + measured.clear.size
+  spec first_red = after_blue + 3
+  spec after_red = first_red + measured.violating.size
+
+  // The blue group holds each clear edge once, and nothing else.
+  claim result[first_blue - 1] == group_opening(:blue, measured.clear.size).bytes
+  claim every at, edge in measured.clear {
+    result[first_blue + at] == edge_element(edge, mask).bytes
+  }
+
+  claim result[after_blue] == group_closing.bytes
+
+  // The red group holds each violating edge once, and nothing else.
+  claim result[first_red - 1] == group_opening(:red, measured.violating.size).bytes
+  claim every at, edge in measured.violating {
+    result[first_red + at] == edge_element(edge, mask).bytes
+  }
+
+  claim result[after_red] == group_closing.bytes
+
+  // These are the only other pieces.
+  claim result[0] == opening(measured).xml().bytes
+  claim result[after_blue + 1] == mask_overlay(mask).xml().bytes
+  claim result[after_red + 1] == closing(measured, link).xml().bytes
+  claim result.size == after_red + 2
+
+  var passed = List<List<u8>>()
+  draw(measured, link, piece => passed.push(copy piece))
+  passed
+}
+
 // Begins the picture, and then the plot inside it, which clips whatever is drawn past its sides.
 fn opening(measured: Eye) -> Html {
   [count, margin] = measured.summary()
@@ -93,17 +129,24 @@ fn mask_overlay(mask: Mask) -> Html {
 fn draw_edges<E>(edges: [Edge], ink: Ink, mask: Mask, add: fn([u8]) fails E) {
   proved require every edge in edges { (ink == :red) == mask.is_violated_at(edge.time) }
 
+  add(group_opening(ink, edges.size))
+  for edge in edges { add(edge_element(edge, mask)) }
+  add(group_closing)
+}
+
+fn group_opening(ink: Ink, edge_count: Int) -> Text {
   group: Html = """
-    <g fill="none" stroke="{ink.color}" stroke-opacity="{opacity(edges.size).to_fixed(2)}" stroke-width="1.2">
+    <g fill="none" stroke="{ink.color}" stroke-opacity="{opacity(edge_count).to_fixed(2)}" stroke-width="1.2">
 
     """
-  add(group.xml())
-  for edge in edges {
-    path: Html = "<path d=\"{edge_path(edge, mask)}\"/>\n"
-    add(path.xml())
-  }
+  group.xml()
+}
 
-  add("</g>\n")
+const group_closing = "</g>\n"
+
+fn edge_element(edge: Edge, mask: Mask) -> Text {
+  path: Html = "<path d=\"{edge_path(edge, mask)}\"/>\n"
+  path.xml()
 }
 
 // A crowd of edges is drawn fainter, so that it shows where they're densest, as an oscilloscope

@@ -180,8 +180,7 @@ test "every small mask is drawn over its windows, whether it wraps, fills the pl
   for setup in 0..=9 {
     for hold in 0..=9 {
       link = Link { unit_interval, bits: 1, jitter: 0, wander: 0, wander_period: 1, seed: 0 }
-      var svg = List<u8>()
-      drawing.draw(Eye(Mask { unit_interval, setup, hold }, []), link, piece => svg.extend(piece))
+      svg = drawing.pieces(Eye(Mask { unit_interval, setup, hold }, []), link).join("")
       drawn = read_back.picture(svg.utf8() else panic("it's text"), unit_interval)
       expect_mask(drawn, unit_interval, setup, hold)
       expect drawn.rings.is_empty()
