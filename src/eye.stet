@@ -53,6 +53,12 @@ pub fn Eye.worst(self) -> Edge? {
 
 // Returns the two lines of the report.
 pub fn Eye.summary(self) -> [Text; 2] {
+  // The count is that of the list that's drawn in red.
+  claim result[0].starts_with("Violations: {@violating.size} of {@clear.size + @violating.size} ")
+  claim if @worst() is some(worst) {
+    result[1].starts_with("Worst margin: {@mask.margin(worst.time)} fs, ")
+  }
+
   noun = if @edge_count() == 1 { "edge" } else { "edges" }
   count = "Violations: {@violating.size} of {@edge_count()} {noun}"
   worst = @worst() else return [count, "Worst margin: none, since the data never changes"]

@@ -45,6 +45,25 @@ fn Options.mask(self) -> Mask {
 }
 
 fn main() -> u8 {
+  // What's drawn follows from the options alone: all of their link's edges, against their mask.
+  claim before drawing.draw(drawn, drawn_link, _) {
+    any cli.read<Options>(_, _, _, _, _) returned given {
+      drawn_link == given.link() and drawn == Eye(given.mask(), given.link().edges())
+    }
+  }
+
+  claim drawing.draw.calls.size <= 1
+
+  // The report is printed only once the picture is saved, and is of the eye that was drawn.
+  claim before Console.print(line) {
+    io.save_with returned _ and any drawing.draw(drawn, _, _) returned _ {
+      drawn.summary().get(Console.print.calls.size) == line
+    }
+  }
+
+  // Unless it only gave help, a run that exits with 0 has printed both lines.
+  claim if result == 0 { cli.read failed _ or Console.print.calls.size == 2 }
+
   options = cli.read<Options>("eye") catch e { return cli.report(e) }
   link = options.link()
   edges = link.edges() catch signal.MovedTooFar {} {
