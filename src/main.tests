@@ -123,6 +123,18 @@ test "there's no report if the picture can't be saved" with scenarios {
   })
 }
 
+test "a picture replaces a longer one, but a refused run leaves it alone" with scenarios {
+  with_tool(() => {
+    small = picture("--ui 9 --setup 1 --hold 1 --bits 5")
+    large = picture(noisy)
+    expect large.size > small.size
+    expect run_command("-o eye.svg --ui 9 --setup 1 --hold 1 --jitter {Int.max_value()}").exit_code
+      == 2
+    expect read_file("eye.svg") == large
+    expect picture("--ui 9 --setup 1 --hold 1 --bits 5") == small
+  })
+}
+
 test "whatever fails, the picture is saved whole or not at all" with scenarios {
   with_tool(() => check_all_or_nothing("-o eye.svg {noisy}"))
 }
