@@ -15,7 +15,7 @@
    window's boundary. No other edge is.
 3. The printed count equals the number of red edges in the drawing.
 4. No edge has less margin than the one that's reported as the worst.
-5. The same inputs and seed give the same picture.
+5. The same inputs and seed give the same picture, and a later version changes it only on purpose.
 6. Wander is smooth, and never moves an edge further than I asked for.
 
 ## Other rules

@@ -30,18 +30,39 @@ A million bits take about half a second and 35 MB of memory, and make a 34 MB pi
 grow in proportion to the bits.
 
 ## What's proved
+Each proof covers the runs that finish. None says that there's enough memory.
+
 - A folded position is from zero up to, but not including, the unit interval, and differs from the
   edge's time by a whole number of unit intervals.
 - An edge is a violation exactly when it's in some clock edge's window, boundaries included.
-- Every edge is sorted as violating or clear, and none is lost or counted twice. Only violating
-  edges are sent to be drawn in red, and only clear ones in blue.
-- An edge's margin is its signed distance from the mask, and no edge has less than the worst one.
+- Every violating edge is drawn once in the red group, every clear edge once in the blue group, and
+  nothing else is in either. The printed count is the number of edges in the red group. The proof
+  stops at which pieces the picture is made of, so the SVG text of each piece is only tested.
+- An edge's margin is its signed distance from the mask. The printed margin is the worst edge's, no
+  edge has less, and the lowest bit wins a tie.
 - The stretches of the unit interval that are chosen for the mask hold exactly the positions that
-  violate it.
+  violate it. Drawing them there is only tested.
+- Wander never moves an edge further than you asked from where it would be without wander, at any
+  strength, period and jitter. That holds because the code limits it to that range. That it stays
+  inside by itself, and isn't cut off, is only tested.
+- The edges are in the order of their bits, with at most one to a bit and none at bit 0, and they
+  rise and fall in turn. Which bits have one depends only on the seed and the number of bits.
+- What's drawn is worked out from the options alone, so one build draws the same picture for the
+  same options. The report is of that picture, and is printed only once it's saved.
 
 ## What's only tested
-- The text of the report and of the SVG. Tests read both back, and check that the printed count
-  equals the number of red edges, and that each edge is drawn at its folded position.
-- The same inputs and seed give the same picture.
-- The wander is smooth and stays in its range, and the jitter has the spread that was asked for.
-- A run that fails or is killed never leaves part of a picture under the name that you gave.
+- The text of the report and of the SVG. Tests read both back and compare them with a slow model:
+  each edge's color, position, direction and wrapped copy, the mask, the clock line and the ring.
+  An XML parser counts the red edges of a million bits.
+- Each option reaches its setting, valid ones are accepted, and bad ones are refused.
+- A saved seed keeps its picture from one build to the next. Tests hold some known edges and
+  pictures, and the example above. A new toolchain may change its random numbers' last digits, and
+  these tests are there to notice, though they can't try every seed.
+- About half of the bits have an edge, and more bits continue the same signal.
+- The wander is smooth, and has the strength and period that were asked for. The jitter has the
+  spread that was asked for, and the two add up to the nearest femtosecond.
+- The file holds what was drawn. A run that fails or is killed never leaves part of a picture under
+  the name that you gave.
+
+## What's checked on every run
+- An option is in its range, and no edge moves by more than 2^63 fs. Otherwise the run is refused.
