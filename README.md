@@ -30,7 +30,8 @@ A million bits take about half a second and 35 MB of memory, and make a 34 MB pi
 grow in proportion to the bits.
 
 ## What's proved
-Each proof covers the runs that finish. None says that there's enough memory.
+Each proof covers the runs that finish, and none says that there's enough memory. They take the
+settings as given, since it's only tested that each option reaches the right one.
 
 - A folded position is from zero up to, but not including, the unit interval, and differs from the
   edge's time by a whole number of unit intervals.
@@ -38,15 +39,18 @@ Each proof covers the runs that finish. None says that there's enough memory.
 - Every violating edge is drawn once in the red group, every clear edge once in the blue group, and
   nothing else is in either. The printed count is the number of edges in the red group. The proof
   stops at which pieces the picture is made of, so the SVG text of each piece is only tested.
-- An edge's margin is its signed distance from the mask. The printed margin is the worst edge's, no
-  edge has less, and the lowest bit wins a tie.
+- An edge's margin is its distance from the nearest window, or minus its depth in the one that it's
+  deepest in. The printed margin is the worst edge's, no edge has less, and the lowest bit wins a
+  tie. The rest of that line (inside or clear, the bit and the position) is only tested, as is the
+  ring.
 - The stretches of the unit interval that are chosen for the mask hold exactly the positions that
   violate it. Drawing them there is only tested.
 - Wander never moves an edge further than you asked from where it would be without wander, at any
   strength, period and jitter. That holds because the code limits it to that range. That it stays
   inside by itself, and isn't cut off, is only tested.
-- The edges are in the order of their bits, with at most one to a bit and none at bit 0, and they
-  rise and fall in turn. Which bits have one depends only on the seed and the number of bits.
+- A bit has at most one edge, and bit 0 has none. Which bits have one depends only on the seed and
+  the number of bits. From bit to bit the edges rise and fall in turn, though heavy jitter or wander
+  can swap their order in time.
 - What's drawn is worked out from the options alone, so one build draws the same picture for the
   same options. The report is of that picture, and is printed only once it's saved.
 
