@@ -4,9 +4,16 @@
 - **Where is the sampling clock edge?** The spec doesn't say. It's in the middle of the unit
   interval, rounded down to a whole femtosecond, and it has no jitter of its own.
 - **Is an edge that drifts right past the mask a violation?** A real receiver would slip a bit.
-  Here only the folded position counts, so an edge that lands clear on the far side isn't one.
+  Here only the folded position counts, so an edge that lands clear on the far side isn't one, and
+  there's no warning. With `--ui 100000 --setup 10000 --hold 10000 --wander 150000 --wander-period
+  100000 --seed 4`, the edges are about 0.9 unit intervals late, and the report says that there are
+  no violations and 30194 fs to spare. It could count such slips on a line of their own.
 - **Can a setup or hold time be negative,** as on some real flip-flops? The spec calls them windows
   around the clock edge, so a negative one is refused.
+- **Should `--bits` have a limit?** The spec gives none, so there's none. A run takes about 24 bytes
+  of memory for each bit, so 10^12 bits use up the machine's memory instead of being refused.
+- **Does every clear edge have to be drawn?** The spec only counts the red ones. All are drawn, so a
+  browser takes minutes to show a million bits. Thinning the blue ones would change saved pictures.
 
 ## Rules that must always hold
 1. A folded edge is at a position from zero up to, but not including, the unit interval, and that
@@ -27,9 +34,13 @@
 - If edges tie for the worst margin, the one with the lowest bit is reported.
 - With one seed, changing the jitter or the wander leaves the other and the bits as they were, and
   more bits continue the same signal.
+- Wander needn't start from zero, so a run that's much shorter than its period sees a nearly fixed
+  offset. A period under about ten bits is too short for the edges to follow, and looks like jitter.
 - An edge's slope is only for looks. A blue edge's tail may enter the mask, since it's timed where
   it crosses 50%.
 - A run in which an edge moves by more than 2^63 fs, by its jitter alone or with its wander, is
   refused as a bad option.
 - The picture replaces any file of that name, and can't go to a pipe. The report is printed only
   once the picture is saved.
+- A run that's stopped while it saves, even by Ctrl-C, leaves a hidden part of the picture beside
+  that file. The next save under the same name removes it.

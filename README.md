@@ -24,10 +24,14 @@ Build it with `stet release -o out/eye`. This is a 10 Gb/s link, with times in f
 
 An edge's margin is its distance from the mask. It's negative inside the mask, and zero on the
 boundary, which counts as a violation. The exit code is 0 whether or not there are violations, 1 if
-the picture can't be saved, and 2 for a bad option.
+the picture can't be saved, 2 for a bad option, and 101 if the report can't be written.
+
+Only an edge's folded position counts. So if edges move by half a unit interval or more, they can
+land clear on the far side of the mask, where a real receiver would read the wrong bit.
 
 A million bits take about half a second and 35 MB of memory, and make a 34 MB picture. All three
-grow in proportion to the bits.
+grow in proportion to the bits. A browser is much slower: it may take ten seconds to show 100,000
+bits, and minutes to show a million. For the report alone, use `--out /dev/null`.
 
 ## What's proved
 Each proof covers the runs that finish, and none says that there's enough memory. They take the
