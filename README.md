@@ -16,7 +16,7 @@ Build it with `stet release -o out/eye`. This is a 10 Gb/s link, with times in f
 | `-o`, `--out` | The SVG file to save | required |
 | `--ui` | The unit interval. The sampling clock edge is in its middle | required |
 | `--setup`, `--hold` | The windows before and after the clock edge | required |
-| `--bits` | How many bits to send. About half of them begin with an edge | 1000 |
+| `--bits` | How many bits to send, up to 100000000. About half of them begin with an edge | 1000 |
 | `--jitter` | The standard deviation of the random jitter, which is Gaussian | 0 |
 | `--wander` | The furthest that the edges wander, early or late | 0 |
 | `--wander-period` | About how many bits pass between the wander's peaks | 200 |

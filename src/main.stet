@@ -3,20 +3,20 @@ import cli
 import io
 import ./drawing
 import ./eye { Eye }
-import ./signal { BitCount, Link }
+import ./signal { BitCount, Link, Period }
 import ./timing { Length, Mask, UnitInterval }
 
 // Shows how slow wander and random jitter eat a link's timing margin. FS is in femtoseconds.
 data Options {
-  out: cli.File,                  // where to save the SVG eye diagram
-  unit_interval: UnitInterval,    // the length of one bit, with the clock edge in its middle
-  setup: Length,                  // the window before the clock edge
-  hold: Length,                   // the window after the clock edge
-  bits: BitCount = 1000,          // how many random bits to send
-  jitter: Length = 0,             // the standard deviation of the random jitter
-  wander: Length = 0,             // the furthest that the edges wander, early or late
-  wander_period: BitCount = 200,  // about how far apart the wander's peaks are
-  seed: u64 = 0,                  // chooses the bits, the jitter and the wander
+  out: cli.File,                // where to save the SVG eye diagram
+  unit_interval: UnitInterval,  // the length of one bit, with the clock edge in its middle
+  setup: Length,                // the window before the clock edge
+  hold: Length,                 // the window after the clock edge
+  bits: BitCount = 1000,        // how many random bits to send, up to 100000000
+  jitter: Length = 0,           // the standard deviation of the random jitter
+  wander: Length = 0,           // the furthest that the edges wander, early or late
+  wander_period: Period = 200,  // about how far apart the wander's peaks are
+  seed: u64 = 0,                // chooses the bits, the jitter and the wander
 }
 
 Options is cli.Cli {
@@ -44,6 +44,12 @@ fn Options.mask(self) -> Mask {
   Mask { unit_interval: @unit_interval, setup: @setup, hold: @hold }
 }
 
+// cli refuses a number that's too long for an Int before BitCount can give its limit.
+fn with_bit_limit(refusal: cli.Error) -> cli.Error {
+  if not "{refusal}".contains("--bits is out of range") { return refusal }
+  cli.invalid("eye", "--bits: has to be from 1 to 100000000")
+}
+
 fn main() -> u8 {
   // What's drawn follows from the options alone: all of their link's edges, against their mask.
   claim before drawing.draw(drawn, drawn_link, _) {
@@ -64,7 +70,7 @@ fn main() -> u8 {
   // Unless it only gave help, a run that exits with 0 has printed both lines.
   claim if result == 0 { cli.read failed _ or Console.print.calls.size == 2 }
 
-  options = cli.read<Options>("eye") catch e { return cli.report(e) }
+  options = cli.read<Options>("eye") catch e { return cli.report(with_bit_limit(e)) }
   link = options.link()
   edges = link.edges() catch signal.MovedTooFar {} {
     return io.report(2, "eye: --jitter and --wander moved an edge by more than 2^63 fs")

@@ -51,6 +51,37 @@ test "a setting that's missing or makes no sense is refused" with scenarios {
   })
 }
 
+test "more than 100000000 bits are refused, and the help says so" with scenarios {
+  with_tool(() => {
+    mask = "--ui 100 --setup 10 --hold 10"
+    for bits in [100_000_001, 1_000_000_000_000, Int.max_value()] {
+      expect refusal("{mask} --bits {bits}")
+        == "eye: --bits: can't be more than 100000000 (see --help)"
+    }
+
+    expect refusal("{mask} --bits 100000000000000000000")
+      == "eye: --bits: has to be from 1 to 100000000 (see --help)"
+    expect run_command("--help").stdout.contains("bits to send, up to 100000000 ")
+  })
+}
+
+// slow/most_bits.sh runs them.
+test "exactly 100000000 bits are accepted" { expect BitCount.of(100_000_000) == 100_000_000 }
+
+test "the wander's period may be longer than the most bits" with scenarios {
+  with_tool(() => {
+    noise = "--wander 20 --wander-period 1000000000000 --seed 1"
+    expect run_command("-o eye.svg --ui 100 --setup 10 --hold 10 --bits 20 {noise}")
+      == CommandResult {
+        stdout: """
+          Violations: 0 of 5 edges
+          Worst margin: 33 fs, clear of the mask (bit 3, folded to 93 fs)
+
+          """,
+      }
+  })
+}
+
 const noisy = "--ui 1000 --setup 250 --hold 200 --bits 200 --jitter 40 --wander 250"
 
 fn picture(arguments: Str) -> Text {
@@ -130,6 +161,7 @@ test "a picture replaces a longer one, but a refused run leaves it alone" with s
     expect large.size > small.size
     expect run_command("-o eye.svg --ui 9 --setup 1 --hold 1 --jitter {Int.max_value()}").exit_code
       == 2
+    expect run_command("-o eye.svg --ui 9 --setup 1 --hold 1 --bits 100000001").exit_code == 2
     expect read_file("eye.svg") == large
     expect picture("--ui 9 --setup 1 --hold 1 --bits 5") == small
   })

@@ -3,15 +3,18 @@ import random
 import extra/perlin
 import ./timing { Length, UnitInterval }
 
-pub type BitCount = Int where it >= 1, "has to be at least 1"
+pub type Period = Int where it >= 1, "has to be at least 1"
+
+// Every edge is held in memory, so the number of bits has a limit, which a period doesn't need.
+pub type BitCount = Period where it <= 100_000_000, "can't be more than 100000000"
 
 // Times are in femtoseconds.
 pub data Link {
   unit_interval: UnitInterval,
   bits: BitCount,
-  jitter: Length,           // the standard deviation of the random jitter
-  wander: Length,           // the furthest that wander can move an edge, early or late
-  wander_period: BitCount,  // about how many bits pass from one peak of the wander to the next
+  jitter: Length,         // the standard deviation of the random jitter
+  wander: Length,         // the furthest that wander can move an edge, early or late
+  wander_period: Period,  // about how many bits pass from one peak of the wander to the next
   seed: u64,
 }
 
