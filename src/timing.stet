@@ -20,10 +20,10 @@ pub data Mask { unit_interval: UnitInterval, setup: Length, hold: Length }
 // Returns the position of the sampling clock edge.
 pub fn Mask.clock(self) -> Int { @unit_interval / 2 }
 
-// One cycle of the clock, which ticks forever in both directions.
+// One cycle of the clock, which ticks forever in both directions. Cycle n samples bit n.
 pub spec data Cycle { number: Int }
 
-spec fn Mask.clock_time(self, cycle: Cycle) -> Int {
+pub spec fn Mask.clock_time(self, cycle: Cycle) -> Int {
   cycle.number * @unit_interval + @unit_interval / 2
 }
 
@@ -35,6 +35,16 @@ pub spec fn Mask.distance(self, time: Int, cycle: Cycle) -> Int {
 // Whether a time is in one cycle's window, boundaries included.
 pub spec fn Mask.covers(self, time: Int, cycle: Cycle) -> Bool {
   @clock_time(cycle) - @setup <= time <= @clock_time(cycle) + @hold
+}
+
+// Whether the edge that begins a bit comes before the bit before it is sampled.
+pub spec fn Mask.is_early(self, bit: Int, time: Int) -> Bool {
+  time < @clock_time(Cycle { number: bit - 1 })
+}
+
+// Whether the edge that begins a bit comes after that bit is sampled.
+pub spec fn Mask.is_late(self, bit: Int, time: Int) -> Bool {
+  time > @clock_time(Cycle { number: bit })
 }
 
 // Returns how far a time is from the nearest window: zero on a boundary, and negative inside.
@@ -62,6 +72,19 @@ pub fn Mask.is_violated_at(self, time: i128) -> Bool {
   claim result == any cycle: Cycle { @covers(time, cycle) }
 
   @margin(time) <= 0
+}
+
+pub type Slip = early | late
+
+// Says whether the edge that begins a bit has moved past one of its own two clock edges, which
+// sample the bit before and that bit. Its time isn't folded, since that would hide a slip.
+pub fn Mask.slip(self, bit: Int, time: i128) -> Slip? {
+  claim never panics
+  claim (result == :early) == @is_early(bit, time)
+  claim (result == :late) == @is_late(bit, time)
+
+  sampled_at = i128(bit) * @unit_interval + @clock()
+  if time > sampled_at { :late } else if time < sampled_at - @unit_interval { :early } else { none }
 }
 
 // The positions from one to another, including both.

@@ -44,3 +44,30 @@ test "the mask wraps around the unit interval, or fills it" {
     == [Span { from: 0, to: 0 }, Span { from: 30, to: 100 }]
   expect Mask { ..typical, setup: 90 }.spans() == [Span { from: 0, to: 100 }]
 }
+
+test "an edge slips once it's past one of its own clock edges, whatever the windows" {
+  mask = Mask { ..typical, setup: each(0, 20, 500), hold: each(0, 10, 500) }
+  expect [250, 300, 350].all(time => mask.slip(3, time) is none)
+  expect [249, 200, 0, -700].all(time => mask.slip(3, time) == :early)
+  expect [351, 400, 1300].all(time => mask.slip(3, time) == :late)
+}
+
+test "in an odd unit interval, both of an edge's clock edges are rounded down" {
+  odd = Mask { unit_interval: 9, setup: 1, hold: 1 }
+  expect odd.slip(1, 3) == :early and odd.slip(1, 4) is none
+  expect odd.slip(1, 13) is none and odd.slip(1, 14) == :late
+
+  shortest = Mask { unit_interval: 1, setup: 0, hold: 0 }
+  expect shortest.slip(5, 3) == :early and shortest.slip(5, 4) is none
+  expect shortest.slip(5, 5) is none and shortest.slip(5, 6) == :late
+}
+
+test "a slip of one femtosecond is found at the last bit of the longest unit interval" {
+  most = Int.max_value()
+  mask = Mask { unit_interval: most, setup: 0, hold: 0 }
+  sampled_at = i128(most) * 99_999_999 + most / 2
+  expect mask.slip(99_999_999, sampled_at) is none
+  expect mask.slip(99_999_999, sampled_at + 1) == :late
+  expect mask.slip(99_999_999, sampled_at - most) is none
+  expect mask.slip(99_999_999, sampled_at - most - 1) == :early
+}
