@@ -71,13 +71,13 @@ pub fn pieces(measured: Eye, link: Link) -> List<List<u8>> {
 
 // Begins the picture, and then the plot inside it, which clips whatever is drawn past its sides.
 fn opening(measured: Eye) -> Html {
-  [count, margin] = measured.summary()
+  report = measured.summary()
   """
     <svg xmlns="http://www.w3.org/2000/svg" width="960" height="660" viewBox="0 0 960 660" font-family="sans-serif" font-size="14" fill="{label_color}">
     <title>Eye diagram</title>
     <rect width="960" height="660" fill="#161d29"/>
-    <text x="{plot_left}" y="44" font-size="24" fill="#ffffff">{count}</text>
-    <text x="{plot_left}" y="70">{margin}</text>
+    <text x="{plot_left}" y="44" font-size="24" fill="#ffffff">{report[0]}</text>
+    <text x="{plot_left}" y="70">{report[1]}</text>
     <svg x="{plot_left}" y="{plot_top}" width="{plot_width}" height="{plot_height}">
     <rect width="{plot_width}" height="{plot_height}" fill="#090d14"/>
     <line y1="{high}" x2="{plot_width}" y2="{high}" stroke="{Ink.blue.color}" stroke-width="2"/>

@@ -1,4 +1,5 @@
-// Sorts a signal's edges into those that violate the mask and those that are clear of it.
+// Sorts a signal's edges into those that violate the mask and those that are clear of it, and
+// counts those that have slipped.
 import ./signal { Edge }
 import ./timing { Mask }
 
@@ -7,6 +8,7 @@ pub type Eye {
   pub readonly mask: Mask,
   pub readonly clear: List<Edge>,
   pub readonly violating: List<Edge>,
+  pub readonly slips: Slips?,
 }
   claim every edge in @clear { not @mask.is_violated_at(edge.time) }
   claim every edge in @violating { @mask.is_violated_at(edge.time) }
@@ -15,6 +17,7 @@ pub fn Eye.new(mask: Mask, edges: [Edge]) -> Eye {
   claim result.mask == mask
   claim result.clear == edges.filter(edge => not mask.is_violated_at(edge.time))
   claim result.violating == edges.filter(edge => mask.is_violated_at(edge.time))
+  claim result.slips == count_slips(mask, edges)
 
   // No edge is lost or counted twice.
   claim result.edge_count() == edges.size
@@ -23,7 +26,41 @@ pub fn Eye.new(mask: Mask, edges: [Edge]) -> Eye {
     mask,
     clear: edges.filter(edge => not mask.is_violated_at(edge.time)),
     violating: edges.filter(edge => mask.is_violated_at(edge.time)),
+    slips: count_slips(mask, edges),
   }
+}
+
+// How many edges slipped each way, and the lowest bit among them.
+pub data Slips { early: Int, late: Int, first_bit: Int }
+
+// Returns none if no edge has slipped.
+fn count_slips(mask: Mask, edges: [Edge]) -> Slips? {
+  claim (result is none) == every edge in edges { not has_slipped(mask, edge) }
+  claim if result is some(slips) {
+    slips.early == edges.count(edge => mask.is_early(edge.bit, edge.time))
+      and slips.late == edges.count(edge => mask.is_late(edge.bit, edge.time))
+      and (any edge in edges { has_slipped(mask, edge) and edge.bit == slips.first_bit })
+      and (every edge in edges {
+        if has_slipped(mask, edge) { slips.first_bit <= edge.bit }
+      })
+  }
+
+  var found = Slips { early: 0, late: 0, first_bit: Int.max_value() }
+  for edge in edges {
+    slip = mask.slip(edge.bit, edge.time) else continue
+    match slip {
+      :early => found.early += 1
+      :late => found.late += 1
+    }
+
+    found.first_bit = min(found.first_bit, edge.bit)
+  }
+
+  if found.early + found.late == 0 { none } else { found }
+}
+
+spec fn has_slipped(mask: Mask, edge: Edge) -> Bool {
+  mask.is_early(edge.bit, edge.time) or mask.is_late(edge.bit, edge.time)
 }
 
 pub fn Eye.edge_count(self) -> Int { @clear.size + @violating.size }
@@ -51,20 +88,38 @@ pub fn Eye.worst(self) -> Edge? {
   candidates.min_by(edge => (@mask.margin(edge.time), edge.bit))
 }
 
-// Returns the two lines of the report.
-pub fn Eye.summary(self) -> [Text; 2] {
+// Returns the lines of the report.
+pub fn Eye.summary(self) -> List<Text> {
+  claim result.size == if @slips is none { 2 } else { 3 }
+
   // The count is that of the list that's drawn in red.
   claim result[0].starts_with("Violations: {@violating.size} of {@clear.size + @violating.size} ")
   claim if @worst() is some(worst) {
     result[1].starts_with("Worst margin: {@mask.margin(worst.time)} fs, ")
   }
 
+  claim if @slips is some(Slips { early, late, first_bit }) {
+    result[2].starts_with("Slips: {early + late} of {@clear.size + @violating.size} ")
+      and result[2].ends_with(", {early} early and {late} late (first at bit {first_bit})")
+  }
+
   noun = if @edge_count() == 1 { "edge" } else { "edges" }
-  count = "Violations: {@violating.size} of {@edge_count()} {noun}"
-  worst = @worst() else return [count, "Worst margin: none, since the data never changes"]
+  total = "{@edge_count()} {noun}"
+  var lines: List<Text> = ["Violations: {@violating.size} of {total}", @margin_line()]
+  if @slips is some(Slips { early, late, first_bit }) {
+    lines.push(
+      "Slips: {early + late} of {total}, {early} early and {late} late (first at bit {first_bit})"
+    )
+  }
+
+  lines
+}
+
+fn Eye.margin_line(self) -> Text {
+  worst = @worst() else return "Worst margin: none, since the data never changes"
   margin = @mask.margin(worst.time)
   position = timing.fold(worst.time, @mask.unit_interval)
-  [count, "Worst margin: {margin} fs, {place(margin)} (bit {worst.bit}, folded to {position} fs)"]
+  "Worst margin: {margin} fs, {place(margin)} (bit {worst.bit}, folded to {position} fs)"
 }
 
 table place(margin: Int) -> Str {

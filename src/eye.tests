@@ -38,6 +38,7 @@ test "the worst violation is the deepest" {
   expect eye_of([31, 0, 244, -42]).summary() == [
     "Violations: 3 of 4 edges",
     "Worst margin: -14 fs, inside the mask (bit 3, folded to 44 fs)",
+    "Slips: 1 of 4 edges, 0 early and 1 late (first at bit 3)",
   ]
 }
 
@@ -45,4 +46,22 @@ test "a signal may have one edge, or none" {
   expect eye_of([0]).summary()[0] == "Violations: 0 of 1 edge"
   expect eye_of([]).summary()
     == ["Violations: 0 of 0 edges", "Worst margin: none, since the data never changes"]
+}
+
+test "an edge may be a slip, a violation, both or neither" {
+  expect eye_of([0, 50, 51, -100, -50, 1000]).summary() == [
+    "Violations: 3 of 6 edges",
+    "Worst margin: -10 fs, inside the mask (bit 2, folded to 50 fs)",
+    "Slips: 3 of 6 edges, 1 early and 2 late (first at bit 3)",
+  ]
+}
+
+test "the first slip has the lowest bit, even if its edge is later in time and in the list" {
+  edges = [
+    Edge { bit: 3, time: 100, is_rising: true },
+    Edge { bit: 2, time: i128(each(900, 940)), is_rising: false },
+    Edge { bit: 4, time: 500, is_rising: false },
+    Edge { bit: 1, time: 100, is_rising: true },
+  ]
+  expect Eye(typical, edges).slips == Slips { early: 1, late: 2, first_bit: 2 }
 }

@@ -67,8 +67,12 @@ fn main() -> u8 {
     }
   }
 
-  // Unless it only gave help, a run that exits with 0 has printed both lines.
-  claim if result == 0 { cli.read failed _ or Console.print.calls.size == 2 }
+  // Unless it only gave help, a run that exits with 0 has printed every line.
+  claim if result == 0 {
+    cli.read failed _ or any drawing.draw(drawn, _, _) returned _ {
+      Console.print.calls.size == drawn.summary().size
+    }
+  }
 
   options = cli.read<Options>("eye") catch e { return cli.report(with_bit_limit(e)) }
   link = options.link()

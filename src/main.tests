@@ -33,6 +33,53 @@ test "ideal edges are all clear of the mask, or all exactly on it" with scenario
   })
 }
 
+fn report(arguments: Str) -> List<Text> {
+  outcome = run_command("-o eye.svg {arguments}")
+  expect outcome.exit_code == 0 and outcome.stderr == ""
+  outcome.stdout.lines().map(line => "{line}")
+}
+
+// Every edge is about 0.9 unit intervals late, and so folds to a position that's clear of the mask.
+const all_late =
+  "--ui 100000 --setup 10000 --hold 10000 --wander 150000 --wander-period 100000 --seed 4"
+
+test "slips are reported, even if the eye is wide open" with scenarios {
+  with_tool(() => {
+    expect report(all_late) == [
+      "Violations: 0 of 532 edges",
+      "Worst margin: 30194 fs, clear of the mask (bit 1, folded to 90194 fs)",
+      "Slips: 532 of 532 edges, 0 early and 532 late (first at bit 1)",
+    ]
+
+    noise = "--wander 9000 --wander-period 50 --seed 2"
+    expect report("--ui 10000 --setup 100 --hold 100 --bits 200 {noise}") == [
+      "Violations: 0 of 93 edges",
+      "Worst margin: 6 fs, clear of the mask (bit 157, folded to 4894 fs)",
+      "Slips: 47 of 93 edges, 9 early and 38 late (first at bit 23)",
+    ]
+    expect report("--ui 100 --setup 10 --hold 10 --bits 2 --jitter 200 --seed 25") == [
+      "Violations: 0 of 1 edge",
+      "Worst margin: 39 fs, clear of the mask (bit 1, folded to 1 fs)",
+      "Slips: 1 of 1 edge, 1 early and 0 late (first at bit 1)",
+    ]
+  })
+}
+
+test "slips are counted apart from violations, and an edge on a clock edge isn't one"
+    with scenarios {
+  with_tool(() => {
+    expect report("--ui 9 --setup 1 --hold 1 --bits 16 --jitter 4 --seed 72") == [
+      "Violations: 4 of 10 edges",
+      "Worst margin: -1 fs, inside the mask (bit 10, folded to 4 fs)",
+      "Slips: 2 of 10 edges, 1 early and 1 late (first at bit 1)",
+    ]
+    expect report("--ui 10 --setup 0 --hold 0 --bits 16 --jitter 4 --seed 48") == [
+      "Violations: 2 of 7 edges",
+      "Worst margin: 0 fs, exactly on the mask (bit 9, folded to 5 fs)",
+    ]
+  })
+}
+
 test "a setting that's missing or makes no sense is refused" with scenarios {
   with_tool(() => {
     expect refusal("--ui 9 --setup 1") == "eye: --hold is needed (see --help)"
@@ -194,6 +241,19 @@ fn slow_fold(time: Int, unit_interval: Int) -> Int {
   position
 }
 
+// Works out the report's third line from the rule's words, by ticking the clock once for each bit.
+fn slow_slip_line(link: Link) -> Text {
+  var clocks: List<Int> = [link.unit_interval / 2]
+  while clocks.size < link.bits { clocks.push(clocks[clocks.size - 1] + link.unit_interval) }
+
+  edges = link.edges()
+  early = edges.filter(edge => edge.time < clocks[edge.bit - 1])
+  late = edges.filter(edge => edge.time > clocks[edge.bit])
+  first = (early + late).map(edge => edge.bit).min() else return ""
+  count = "{early.size + late.size} of {edges.size} edges"
+  "Slips: {count}, {early.size} early and {late.size} late (first at bit {first})\n"
+}
+
 // An edge repeats in every unit interval, and the plot shows each copy that reaches into it. A
 // curve reaches 110/800 of a unit interval to each side.
 fn slow_curves(position: Int, is_rising: Bool, unit_interval: Int) -> List<Curve> {
@@ -262,7 +322,8 @@ test "the report and the picture match a slow model" (
     mask = "--ui {unit_interval} --setup {setup} --hold {hold}"
     noise = "--jitter {jitter} --wander {wander} --wander-period 15 --seed {seed}"
     expect run_command("-o eye.svg --bits 80 {mask} {noise}") == CommandResult {
-      stdout: "Violations: {red.size} of {red.size + blue.size} edges\nWorst margin: {worst}\n",
+      stdout: "Violations: {red.size} of {red.size + blue.size} edges\nWorst margin: {worst}\n"
+        + slow_slip_line(link),
     }
 
     svg = read_file("eye.svg") else panic("the picture wasn't saved")
