@@ -18,6 +18,7 @@ const reach = 110
 
 const mask_color = "#ffd24d"
 const label_color = "#aab6c8"
+const slip_color = "#d9a6ff"
 
 table Ink | color: Str {
   blue    | "#4cc2ff"
@@ -78,10 +79,21 @@ fn opening(measured: Eye) -> Html {
     <rect width="960" height="660" fill="#161d29"/>
     <text x="{plot_left}" y="44" font-size="24" fill="#ffffff">{report[0]}</text>
     <text x="{plot_left}" y="70">{report[1]}</text>
-    <svg x="{plot_left}" y="{plot_top}" width="{plot_width}" height="{plot_height}">
+    {slip_warning(report)}<svg x="{plot_left}" y="{plot_top}" width="{plot_width}" height="{plot_height}">
     <rect width="{plot_width}" height="{plot_height}" fill="#090d14"/>
     <line y1="{high}" x2="{plot_width}" y2="{high}" stroke="{Ink.blue.color}" stroke-width="2"/>
     <line y1="{low}" x2="{plot_width}" y2="{low}" stroke="{Ink.blue.color}" stroke-width="2"/>
+
+    """
+}
+
+// Shows the report's third line on a band, if it has one. The band stays above the mask's label,
+// which moves from side to side with the clock edge.
+fn slip_warning(report: [Text]) -> Html {
+  line = report.get(2) else return ""
+  """
+    <rect x="{plot_left}" y="77" width="{plot_width}" height="19" fill="{slip_color}"/>
+    <text x="{plot_left + 6}" y="91" font-weight="bold" fill="#090d14">{line}</text>
 
     """
 }

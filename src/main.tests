@@ -192,6 +192,15 @@ test "the picture carries the report and the settings" with scenarios {
   })
 }
 
+test "the picture shows the slips, and no edge is red for having slipped" with scenarios {
+  with_tool(() => {
+    svg = picture(all_late)
+    expect svg.count(">Slips: 532 of 532 edges, 0 early and 532 late (first at bit 1)<") == 1
+    expect svg.count("<path") == 532
+    expect svg.contains(`stroke="#ff3b3b" stroke-opacity="1.00" stroke-width="1.2">` + "\n</g>")
+  })
+}
+
 test "there's no report if the picture can't be saved" with scenarios {
   with_tool(() => {
     expect run_command("-o missing/eye.svg {noisy}") == CommandResult {
@@ -318,12 +327,13 @@ test "the report and the picture match a slow model" (
     }
   }
 
+  slips = slow_slip_line(link)
   with_tool(() => {
     mask = "--ui {unit_interval} --setup {setup} --hold {hold}"
     noise = "--jitter {jitter} --wander {wander} --wander-period 15 --seed {seed}"
     expect run_command("-o eye.svg --bits 80 {mask} {noise}") == CommandResult {
       stdout: "Violations: {red.size} of {red.size + blue.size} edges\nWorst margin: {worst}\n"
-        + slow_slip_line(link),
+        + slips,
     }
 
     svg = read_file("eye.svg") else panic("the picture wasn't saved")
@@ -331,6 +341,7 @@ test "the report and the picture match a slow model" (
     expect drawn.red == red
     expect drawn.blue == blue
     expect drawn.rings == [ring]
+    expect drawn.slip_lines == slips.lines().map(line => "{line}")
     expect_mask(drawn, unit_interval, setup, hold)
   })
 }

@@ -10,6 +10,7 @@ pub data Picture {
   mask: List<(Int, Int)> = [],
   clock_lines: List<Int> = [],
   rings: List<Int> = [],
+  slip_lines: List<Text> = [],
 }
 
 pub fn picture(svg: Str, unit_interval: Int) -> Picture {
@@ -32,6 +33,7 @@ pub fn picture(svg: Str, unit_interval: Int) -> Picture {
         expect attribute(line, "cy") == "200"
         found.rings.push(position(number(attribute(line, "cx")), unit_interval))
       }
+      "<text" if line.contains("Slips") => found.slip_lines.push(content(line))
       else => {}
     }
   }
@@ -42,6 +44,11 @@ pub fn picture(svg: Str, unit_interval: Int) -> Picture {
 fn attribute(line: Str, name: Str) -> Str {
   (_, some(rest)) = line.cut_text(" {name}=\"") else panic("there's no {name} in {line}")
   rest.cut('"').0
+}
+
+fn content(line: Str) -> Str {
+  (_, some(rest)) = line.cut('>') else panic("{line} isn't an element")
+  rest.cut('<').0
 }
 
 fn number(text: Str) -> F64 { text.to_float() else panic("{text} isn't a number") }

@@ -18,13 +18,34 @@ def run(arguments):
         return report, picture.read()
 
 
+def check_heading(root, report):
+    """The report's lines are in order above the plot, and a slip's band has a row to itself."""
+    texts = root.findall(SVG + "text")
+    assert [text.text for text in texts] == report.splitlines(), report
+
+    _, *bands = root.findall(SVG + "rect")
+    assert len(bands) == len(texts) - 2, report
+    for band in bands:
+        top = float(band.get("y"))
+        bottom = top + float(band.get("height"))
+        label = next(text for text in root.iter(SVG + "text") if "clock edge" in text.text)
+        label_y = float(root.find(SVG + "svg").get("y")) + float(label.get("y"))
+
+        # Text reaches up to 13 above its baseline, and 4 below.
+        assert float(texts[1].get("y")) + 4 <= top and bottom <= label_y - 13
+        assert top + 13 <= float(texts[2].get("y")) <= bottom - 4
+        assert band.get("fill") != texts[2].get("fill")
+
+
 def check(arguments):
     """Returns how many edges are red and how many are blue."""
     report, picture = run(arguments)
     assert run(arguments) == (report, picture), f"{arguments}: a second run differs"
 
     violations, edges = map(int, re.match(r"Violations: (\d+) of (\d+) edge", report).groups())
-    groups = {group.get("stroke"): group for group in ElementTree.fromstring(picture).iter(SVG + "g")}
+    root = ElementTree.fromstring(picture)
+    check_heading(root, report)
+    groups = {group.get("stroke"): group for group in root.iter(SVG + "g")}
     red, blue = len(groups[RED]), len(groups[BLUE])
     assert (red, red + blue) == (violations, edges), f"{arguments}: {red} red, {blue} blue: {report}"
     assert picture.count(RED.encode()) == 1, f"{arguments}: something else is red"
@@ -50,3 +71,8 @@ red, blue = check(
     f" --seed {2**64 - 1}"
 )
 assert red > 0 and blue > 0
+
+# These have slips. The shortest unit intervals put the clock edge, and so its label, off center.
+for mask in ["--ui 1 --setup 0 --hold 0", "--ui 3 --setup 0 --hold 0", "--ui 100 --setup 70 --hold 5"]:
+    assert "\nSlips: " in run(f"{mask} --jitter 50")[0]
+    check(f"{mask} --jitter 50")
