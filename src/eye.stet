@@ -1,7 +1,7 @@
 // Sorts a signal's edges into those that violate the mask and those that are clear of it, and
 // counts those that have slipped.
 import ./signal { Edge }
-import ./timing { Mask }
+import ./timing { Cycle, Mask }
 
 // The report and the drawing both read one of these, so they can't disagree about an edge.
 pub type Eye {
@@ -46,7 +46,17 @@ fn count_slips(mask: Mask, edges: [Edge]) -> Slips? {
   }
 
   var found = Slips { early: 0, late: 0, first_bit: Int.max_value() }
-  for edge in edges {
+  for at, edge in edges {
+    invariant every seen in edges[..at] {
+      if has_slipped(mask, seen) { found.first_bit <= seen.bit }
+    }
+
+    invariant if found.early + found.late == 0 {
+      found.first_bit == Int.max_value()
+    } else {
+      any seen in edges[..at] { has_slipped(mask, seen) and seen.bit == found.first_bit }
+    }
+
     slip = mask.slip(edge.bit, edge.time) else continue
     match slip {
       :early => found.early += 1
@@ -113,6 +123,19 @@ pub fn Eye.summary(self) -> List<Text> {
   }
 
   lines
+}
+
+// A link that would read a wrong bit never looks clean. If the report counts no violation and has
+// no third line, each edge comes after the previous bit's hold time and before its own setup time.
+pub proof fn clean_report_is_safe(mask: Mask, edges: [Edge]) {
+  claim if Eye(mask, edges).summary() returns report
+      and report.size == 2
+      and report[0].starts_with("Violations: 0 of ") {
+    every edge in edges {
+      mask.clock_time(Cycle { number: edge.bit - 1 }) + mask.hold < edge.time
+        and edge.time < mask.clock_time(Cycle { number: edge.bit }) - mask.setup
+    }
+  }
 }
 
 fn Eye.margin_line(self) -> Text {
