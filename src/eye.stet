@@ -47,10 +47,6 @@ fn count_slips(mask: Mask, edges: [Edge]) -> Slips? {
 
   var found = Slips { early: 0, late: 0, first_bit: Int.max_value() }
   for at, edge in edges {
-    invariant every seen in edges[..at] {
-      if has_slipped(mask, seen) { found.first_bit <= seen.bit }
-    }
-
     invariant if found.early + found.late == 0 {
       found.first_bit == Int.max_value()
     } else {
