@@ -1,8 +1,15 @@
 #!/bin/sh
-# Runs the most bits through the built program, $PROGRAM. It takes up to about a minute and 2.4 GB
-# of memory, so the gate doesn't run it.
+# Runs the most bits through the built program, $PROGRAM. Each run takes up to about a minute and
+# 2.4 GB of memory, so the gate doesn't run this.
 set -eu
 
-report=$("$PROGRAM" -o /dev/null --ui 100 --setup 10 --hold 10 --bits 100000000)
+run() { "$PROGRAM" -o /dev/null --ui 100 --setup 10 --hold 10 --bits 100000000 "$@"; }
+
+report=$(run)
 [ "$report" = "Violations: 0 of 49996210 edges
 Worst margin: 40 fs, clear of the mask (bit 2, folded to 0 fs)" ]
+
+report=$(run --jitter 20 --wander 90)
+[ "$report" = "Violations: 11896939 of 49996210 edges
+Worst margin: -10 fs, inside the mask (bit 159, folded to 50 fs)
+Slips: 20168331 of 49996210 edges, 10084161 early and 10084170 late (first at bit 2)" ]
