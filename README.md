@@ -23,15 +23,21 @@ Build it with `stet release -o out/eye`. This is a 10 Gb/s link, with times in f
 | `--seed` | Chooses the bits, the jitter and the wander | 0 |
 
 An edge's margin is its distance from the mask. It's negative inside the mask, and zero on the
-boundary, which counts as a violation. The exit code is 0 whether or not there are violations, 1 if
-the picture can't be saved, 2 for a bad option, and 101 if the report can't be written.
+boundary, which counts as a violation. The exit code is 0 whether or not there are violations or
+slips, 1 if the picture can't be saved, 2 for a bad option, and 101 if the report can't be written.
 
-Only an edge's folded position counts. So if edges move by half a unit interval or more, they can
-land clear on the far side of the mask, where a real receiver would read the wrong bit.
+An edge's color and margin follow from its folded position alone. So one that moves by more than
+half a unit interval can land clear on the far side of the mask, though a receiver would read the
+wrong bit. Such edges are counted apart, as *slips*. The edge that begins bit n has slipped early if
+it's before the clock edge that samples bit n − 1, and late if it's after the one that samples bit
+n. If any has, the report has a third line, which the picture shows on a violet band:
+
+    Slips: 47 of 93 edges, 9 early and 38 late (first at bit 23)
 
 A million bits take about half a second and 35 MB of memory, and make a 34 MB picture. All three
-grow in proportion to the bits. A browser is much slower: it may take ten seconds to show 100,000
-bits, and minutes to show a million. For the report alone, use `--out /dev/null`.
+grow in proportion to the bits, so the most that are accepted, 100000000, need about 2.4 GB of
+memory. A browser is much slower: it may take ten seconds to show 100,000 bits, and minutes to show
+a million. For the report alone, use `--out /dev/null`.
 
 ## What's proved
 Each proof covers the runs that finish, and none says that there's enough memory. They take the
@@ -40,6 +46,11 @@ settings as given, since it's only tested that each option reaches the right one
 - A folded position is from zero up to, but not including, the unit interval, and differs from the
   edge's time by a whole number of unit intervals.
 - An edge is a violation exactly when it's in some clock edge's window, boundaries included.
+- The report has a third line exactly when an edge has moved past one of its own two clock edges.
+  It counts exactly those edges, as early or late, and gives the lowest bit among them. That the
+  picture shows this line is only tested.
+- If the report shows no violation and no slip, every edge is between its own two clock edges, and
+  outside both of their windows.
 - Every violating edge is drawn once in the red group, every clear edge once in the blue group, and
   nothing else is in either. The printed count is the number of edges in the red group. The proof
   stops at which pieces the picture is made of, so the SVG text of each piece is only tested.
@@ -60,9 +71,11 @@ settings as given, since it's only tested that each option reaches the right one
 
 ## What's only tested
 - The text of the report and of the SVG. Tests read both back and compare them with a slow model:
-  each edge's color, position, direction and wrapped copy, the mask, the clock line and the ring.
-  An XML parser counts the red edges of a million bits.
+  each edge's color, position, direction and wrapped copy, the mask, the clock line, the ring and
+  the slips. An XML parser counts the red edges of a million bits, and checks that the slips' band
+  is clear of the text above and below it.
 - Each option reaches its setting, valid ones are accepted, and bad ones are refused.
+  `PROGRAM=out/eye sh slow/most_bits.sh` runs the most bits, which the other tests don't.
 - A saved seed keeps its picture from one build to the next. Tests hold some known edges and
   pictures, and the example above. A new toolchain may change its random numbers' last digits, and
   these tests are there to notice, though they can't try every seed.
