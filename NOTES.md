@@ -16,6 +16,11 @@ None.
    edges. For the edge that begins bit n, those are the ones that sample bits n − 1 and n.
 8. If the report shows no violation and no slip, every edge is between its own two clock edges, and
    outside both of their windows.
+9. With `--track N`, an edge moves the clock only the way that its error points, by at most that
+   error's size over N, rounded up, and only after that edge has been judged.
+10. The Tracking line's ranges hold every edge's values, and each end is some edge's.
+11. With tracking, the rules for folds, violations, red edges, the worst margin and slips all hold
+    of the tracked times.
 
 ## Other rules
 - Bits count from 0, and bit n ideally begins at n unit intervals. Bit 0 has no edge, and nor does
@@ -33,9 +38,22 @@ None.
   and hold play no part.
 - Slips are counted apart from violations. An edge may be either, both or neither, and its color and
   margin follow from its folded position alone.
-- Only if an edge has slipped, the report has a third line, which counts the early and the late ones
-  and gives the lowest bit among them. The picture shows it under the other two, where it stands
+- Only if an edge has slipped, the report has a Slips line, which counts the early and the late ones
+  and gives the lowest bit among them. The picture shows it under the first two, where it stands
   out and overlaps nothing. It isn't red.
+- Tracking changes how edges are judged, and never the signal. It refuses no run, even if the
+  clock's offset passes 2^63 fs. Like any other setting, N itself has to fit in 64 bits.
+- The tracking clock starts at the shift that the first edge would have with no jitter. Each edge's
+  offset is that start plus S / N, rounded toward zero, where S is the sum of the earlier errors.
+- An edge's error is the folded position of its tracked time if that's before the clock edge, that
+  position less the unit interval if it's after, and 0 if it's exactly on the clock edge.
+- With tracking, the report's last line is the Tracking line, whose four numbers are 0 if there are
+  no edges. The picture shows it too, gives N, and says that positions are on the tracking clock.
+- With tracking, a second plot under the eye shows each edge's shift, not folded, and the clock's
+  offset over them. It has a key, a zero line and round numbers on both axes, and its scale fits
+  zero and every value. Edges that share a pixel's width show as their whole range. It adds under
+  200 kB, and has nothing red.
+- With tracking, no text in the picture overlaps or is cut off.
 - With one seed, changing the jitter or the wander leaves the other and the bits as they were, and
   more bits continue the same signal.
 - Wander needn't start from zero, so a run that's much shorter than its period sees a nearly fixed
