@@ -101,11 +101,17 @@ fn Link.shift_at(self, bit: Int, deviation: F64) -> Int {
   jitter = F64(@jitter) * deviation
   whole_jitter = jitter.round().to_int() else fail MovedTooFar {}
 
-  // Only the jitter's fraction is added as a float, or a huge shift would round a small one. The
-  // limit is for a wander over 2^53 fs, which a float may round up.
+  // Only the jitter's fraction is added as a float, or a huge shift would round a small one.
   fraction = jitter - jitter.round()
-  whole_wander = (@wander_at(bit) + fraction).round().to_int_clamped(-@wander, @wander)
-  whole_jitter.checked_add(whole_wander) else fail MovedTooFar {}
+  whole_jitter.checked_add(@whole_wander(bit, fraction)) else fail MovedTooFar {}
+}
+
+// Returns how far a bit's edge would be from its ideal time if the link had no jitter.
+pub fn Link.shift_without_jitter(self, bit: Int) -> Int { @whole_wander(bit, 0.0) }
+
+// The limit is for a wander over 2^53 fs, which a float may round up.
+fn Link.whole_wander(self, bit: Int, jitter_fraction: F64) -> Int {
+  (@wander_at(bit) + jitter_fraction).round().to_int_clamped(-@wander, @wander)
 }
 
 // The line through the noise that the wander follows. It misses the origin, where the noise is zero

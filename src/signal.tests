@@ -102,6 +102,12 @@ test "jitter and wander add up, and neither changes the other" (seed: u64) {
   for at, shift in both { expect (shift - jittered[at] - wandering[at]).abs() <= 1 }
 }
 
+test "a shift without jitter is the one that the edge has when the jitter is 0" (seed: u64) {
+  link = Link { ..ideal, bits: 50, jitter: 1000, wander: each(0, 3, 30_000, 1 << 62), seed }
+  expect link.edges().map(edge => link.shift_without_jitter(edge.bit))
+    == shifts(Link { ..link, jitter: 0 })
+}
+
 test "a huge jitter doesn't swallow a small wander, nor the other way round" {
   (jitter, wander) = each((1 << 60, 30), (30, 1 << 60))
   jittered = shifts(Link { ..ideal, jitter })

@@ -1,0 +1,52 @@
+// The clock edge is at 50.
+const typical = Mask { unit_interval: 100, setup: 20, hold: 10 }
+
+// Makes edges for bits 1, 2, 3 and so on, which are moved by these amounts.
+fn edges_of(shifts: [Int], unit_interval: Int = 100) -> List<Edge> {
+  List.filled_by(shifts.size, at => {
+    Edge { bit: at + 1, time: i128(unit_interval) * (at + 1) + shifts[at], is_rising: at % 2 == 0 }
+  })
+}
+
+test "an error points to the nearest boundary between bits, and is 0 on the clock edge" {
+  start = i128(100 * each(-3, 0, 7))
+  expect [0, 1, 49, 50, 51, 99].map(position => phase_error(start + position, typical))
+    == [0, 1, 49, 0, -49, -1]
+}
+
+test "in an odd unit interval, the error turns at the clock edge, which is rounded down" {
+  expect [3, 4, 5].map(time => phase_error(time, Mask { ..typical, unit_interval: 9 }))
+    == [3, 0, -4]
+  expect phase_error(5, Mask { ..typical, unit_interval: 1 }) == 0
+}
+
+test "the clock starts at the first edge's wander, whatever its jitter" {
+  link = Link { unit_interval: 100, bits: 20, jitter: 0, wander: 900, wander_period: 5, seed: 0 }
+  first = link.edges()[0]
+  jittered = Link { ..link, jitter: 500 }
+  expect jittered.edges()[0].time != first.time
+  expect starting_offset(jittered, jittered.edges()) == first.time - 100 * first.bit
+}
+
+test "the clock closes on a step, and an edge only moves it for later ones" {
+  expect clock_offsets(edges_of([40, 40, 40, 40, 40]), typical, 8, 2) == [8, 24, 32, 36, 38]
+  expect clock_offsets(edges_of([7, -20, 3, 0]), typical, 0, 1) == [0, 7, -20, 3]
+  expect clock_offsets([], typical, 8, 2).is_empty()
+}
+
+test "small errors add up, and only their quotient is rounded toward zero" {
+  expect clock_offsets(edges_of([11, 11, 11, 11]), typical, 10, 3) == [10, 10, 10, 11]
+  expect clock_offsets(edges_of([9, 9, 9, 9]), typical, 10, 3) == [10, 10, 10, 9]
+}
+
+test "a clock that's outrun locks onto the neighboring bit" {
+  expect clock_offsets(edges_of([60, 60, 60]), typical, 0, 1) == [0, -40, -40]
+}
+
+test "the clock can drift further than an Int holds" {
+  most = Int.max_value()
+  step = most / 3
+  mask = Mask { ..typical, unit_interval: 3 * step }
+  edges = edges_of([step, -step, 0, step, -step, 0], 3 * step)
+  expect clock_offsets(edges, mask, 0, 1) == List.filled_by(6, at => i128(step) * at)
+}
