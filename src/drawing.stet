@@ -6,7 +6,6 @@ import ./timing { Mask }
 
 // The plot is one unit interval wide. Inside it, coordinates start from its top left corner.
 const plot_left = 80
-const plot_top = 120
 const plot_width = 800
 const plot_height = 400
 const high = 40
@@ -70,16 +69,22 @@ pub fn pieces(measured: Eye, link: Link) -> List<List<u8>> {
   passed
 }
 
+// The Tracking line needs one more row above the plot.
+fn plot_top(measured: Eye) -> Int {
+  if measured.tracking is none { 120 } else { 144 }
+}
+
 // Begins the picture, and then the plot inside it, which clips whatever is drawn past its sides.
 fn opening(measured: Eye) -> Html {
   report = measured.summary()
+  height = plot_top(measured) + plot_height + 140
   """
-    <svg xmlns="http://www.w3.org/2000/svg" width="960" height="660" viewBox="0 0 960 660" font-family="sans-serif" font-size="14" fill="{label_color}">
+    <svg xmlns="http://www.w3.org/2000/svg" width="960" height="{height}" viewBox="0 0 960 {height}" font-family="sans-serif" font-size="14" fill="{label_color}">
     <title>Eye diagram</title>
-    <rect width="960" height="660" fill="#161d29"/>
+    <rect width="960" height="{height}" fill="#161d29"/>
     <text x="{plot_left}" y="44" font-size="24" fill="#ffffff">{report[0]}</text>
     <text x="{plot_left}" y="70">{report[1]}</text>
-    {slip_warning(report)}<svg x="{plot_left}" y="{plot_top}" width="{plot_width}" height="{plot_height}">
+    {slip_warning(measured, report)}{tracking_line(measured, report)}<svg x="{plot_left}" y="{plot_top(measured)}" width="{plot_width}" height="{plot_height}">
     <rect width="{plot_width}" height="{plot_height}" fill="#090d14"/>
     <line y1="{high}" x2="{plot_width}" y2="{high}" stroke="{Ink.blue.color}" stroke-width="2"/>
     <line y1="{low}" x2="{plot_width}" y2="{low}" stroke="{Ink.blue.color}" stroke-width="2"/>
@@ -87,13 +92,26 @@ fn opening(measured: Eye) -> Html {
     """
 }
 
-// Shows the report's third line on a band, if it has one. The band stays above the mask's label,
+// Shows the report's Slips line on a band, if it has one. The band stays above the mask's label,
 // which moves from side to side with the clock edge.
-fn slip_warning(report: [Text]) -> Html {
-  line = report.get(2) else return ""
+fn slip_warning(measured: Eye, report: [Text]) -> Html {
+  if measured.slips is none { return "" }
   """
     <rect x="{plot_left}" y="77" width="{plot_width}" height="19" fill="{slip_color}"/>
-    <text x="{plot_left + 6}" y="91" font-weight="bold" fill="#090d14">{line}</text>
+    <text x="{plot_left + 6}" y="91" font-weight="bold" fill="#090d14">{report[2]}</text>
+
+    """
+}
+
+// Shows the report's Tracking line, if it has one. Its numbers may have over 20 digits each, and
+// then it's set smaller, to fit. No character of a wide font takes over 0.64 of the font's size.
+fn tracking_line(measured: Eye, report: [Text]) -> Html {
+  if measured.tracking is none { return "" }
+  line = report[report.size - 1]
+  y = if measured.slips is none { 91 } else { 113 }
+  size = min(14, plot_width * 100 / (64 * line.size))
+  """
+    <text x="{plot_left}" y="{y}" font-size="{size}">{line}</text>
 
     """
 }
@@ -102,7 +120,7 @@ fn slip_warning(report: [Text]) -> Html {
 fn closing(measured: Eye, link: Link) -> Html {
   """
     </svg>
-    <g transform="translate({plot_left} {plot_top})">
+    <g transform="translate({plot_left} {plot_top(measured)})">
     {axes(measured.mask)}{worst_ring(measured)}{caption(measured.mask, link)}</g>
     </svg>
 

@@ -1,7 +1,8 @@
 // Sorts a signal's edges into those that violate the mask and those that are clear of it, and
 // counts those that have slipped.
-import ./signal { Edge }
+import ./signal { Edge, Link }
 import ./timing { Cycle, Mask }
+import ./tracking { TimeConstant, Tracking }
 
 // The report and the drawing both read one of these, so they can't disagree about an edge.
 pub type Eye {
@@ -9,12 +10,13 @@ pub type Eye {
   pub readonly clear: List<Edge>,
   pub readonly violating: List<Edge>,
   pub readonly slips: Slips?,
+  pub readonly tracking: Tracking?,  // If there is one, the edges are at their tracked times.
 }
   claim every edge in @clear { not @mask.is_violated_at(edge.time) }
   claim every edge in @violating { @mask.is_violated_at(edge.time) }
 
-pub fn Eye.new(mask: Mask, edges: [Edge]) -> Eye {
-  claim result.mask == mask
+pub fn Eye.new(mask: Mask, edges: [Edge], take tracked_by: Tracking? = none) -> Eye {
+  claim result.mask == mask and result.tracking == tracked_by
   claim result.clear == edges.filter(edge => not mask.is_violated_at(edge.time))
   claim result.violating == edges.filter(edge => mask.is_violated_at(edge.time))
   claim result.slips == count_slips(mask, edges)
@@ -27,7 +29,15 @@ pub fn Eye.new(mask: Mask, edges: [Edge]) -> Eye {
     clear: edges.filter(edge => not mask.is_violated_at(edge.time)),
     violating: edges.filter(edge => mask.is_violated_at(edge.time)),
     slips: count_slips(mask, edges),
+    tracking: tracked_by,
   }
+}
+
+// Judges a link's edges by a clock that tracks them, or with no time constant, by a fixed one.
+pub fn Eye.of_link(link: Link, mask: Mask, track: TimeConstant?) -> Eye {
+  time_constant = track else return Eye(mask, link.edges())
+  (tracked, tracked_by) = tracking.track(link.edges(), link, mask, time_constant)
+  Eye(mask, tracked, tracked_by)
 }
 
 // How many edges slipped each way, and the lowest bit among them.
@@ -96,7 +106,8 @@ pub fn Eye.worst(self) -> Edge? {
 
 // Returns the lines of the report.
 pub fn Eye.summary(self) -> List<Text> {
-  claim result.size == if @slips is none { 2 } else { 3 }
+  claim result.size
+    == 2 + (if @slips is none { 0 } else { 1 }) + (if @tracking is none { 0 } else { 1 })
 
   // The count is that of the list that's drawn in red.
   claim result[0].starts_with("Violations: {@violating.size} of {@clear.size + @violating.size} ")
@@ -115,6 +126,13 @@ pub fn Eye.summary(self) -> List<Text> {
   if @slips is some(Slips { early, late, first_bit }) {
     lines.push(
       "Slips: {early + late} of {total}, {early} early and {late} late (first at bit {first_bit})"
+    )
+  }
+
+  if @tracking is some(Tracking { offsets, shifts_left, .. }) {
+    lines.push(
+      "Tracking: offset {offsets.least} to {offsets.greatest} fs, "
+        + "leaving shifts of {shifts_left.least} to {shifts_left.greatest} fs"
     )
   }
 

@@ -5,6 +5,7 @@ import ./drawing
 import ./eye { Eye }
 import ./signal { BitCount, Link, Period }
 import ./timing { Length, Mask, UnitInterval }
+import ./tracking { TimeConstant }
 
 // Shows how slow wander and random jitter eat a link's timing margin. FS is in femtoseconds.
 data Options {
@@ -17,6 +18,7 @@ data Options {
   wander: Length = 0,           // the furthest that the edges wander, early or late
   wander_period: Period = 200,  // about how far apart the wander's peaks are
   seed: u64 = 0,                // chooses the bits, the jitter and the wander
+  track: TimeConstant?,         // let the clock follow the wander, with a time constant of N edges
 }
 
 Options is cli.Cli {
@@ -26,7 +28,8 @@ Options is cli.Cli {
   hold as "--hold FS",
   jitter as "--jitter FS",
   wander as "--wander FS",
-  wander_period as "--wander-period BITS"
+  wander_period as "--wander-period BITS",
+  track as "--track N"
 }
 
 fn Options.link(self) -> Link {
@@ -54,7 +57,7 @@ fn main() -> u8 {
   // What's drawn follows from the options alone: all of their link's edges, against their mask.
   claim before drawing.draw(drawn, drawn_link, _) {
     any cli.read<Options>(_, _, _, _, _) returned given {
-      drawn_link == given.link() and drawn == Eye(given.mask(), given.link().edges())
+      drawn_link == given.link() and drawn == Eye.of_link(given.link(), given.mask(), given.track)
     }
   }
 
@@ -76,11 +79,10 @@ fn main() -> u8 {
 
   options = cli.read<Options>("eye") catch e { return cli.report(with_bit_limit(e)) }
   link = options.link()
-  edges = link.edges() catch signal.MovedTooFar {} {
+  measured = Eye.of_link(link, options.mask(), options.track) catch signal.MovedTooFar {} {
     return io.report(2, "eye: --jitter and --wander moved an edge by more than 2^63 fs")
   }
 
-  measured = Eye(options.mask(), edges)
   io.save_with(options.out.path(), add => drawing.draw(measured, link, add)) catch e {
     return io.report(1, "eye: the picture wasn't saved: {e}")
   }

@@ -80,6 +80,83 @@ test "slips are counted apart from violations, and an edge on a clock edge isn't
   })
 }
 
+test "a tracking clock follows slow wander, and starts locked to it" with scenarios {
+  with_tool(() => {
+    noise = "--jitter 4000 --wander 24000 --wander-period 200 --seed 1"
+    expect report("--ui 100000 --setup 25000 --hold 20000 --bits 2000 {noise} --track 8") == [
+      "Violations: 0 of 1004 edges",
+      "Worst margin: 2752 fs, clear of the mask (bit 593, folded to 22248 fs)",
+      "Tracking: offset -23389 to 20283 fs, leaving shifts of -16723 to 22248 fs",
+    ]
+
+    slow = "--jitter 3000 --wander 40000 --wander-period 20000 --seed 1"
+    expect report("--ui 100000 --setup 20000 --hold 20000 --bits 100000 {slow} --track 133") == [
+      "Violations: 0 of 49937 edges",
+      "Worst margin: 16555 fs, clear of the mask (bit 58107, folded to 13445 fs)",
+      "Tracking: offset -37948 to 31782 fs, leaving shifts of -13385 to 13445 fs",
+    ]
+    expect report("{all_late} --track 133") == [
+      "Violations: 0 of 532 edges",
+      "Worst margin: 39996 fs, clear of the mask (bit 363, folded to 4 fs)",
+      "Tracking: offset 90194 to 90205 fs, leaving shifts of 0 to 4 fs",
+    ]
+  })
+}
+
+// Halfway through, the clock lets go and locks onto the neighboring bit.
+const outrun = "--ui 100000 --setup 20000 --hold 20000 --bits 4000 --jitter 3000 --wander 40000 "
+  + "--wander-period 50 --seed 1 --track 8"
+
+test "a tracking clock that's outrun has slips, which are reported before it" with scenarios {
+  with_tool(() => {
+    expect report(outrun) == [
+      "Violations: 143 of 2004 edges",
+      "Worst margin: -18887 fs, inside the mask (bit 1989, folded to 51113 fs)",
+      "Slips: 1008 of 2004 edges, 0 early and 1008 late (first at bit 1988)",
+      "Tracking: offset -131630 to 28170 fs, leaving shifts of -43488 to 142997 fs",
+    ]
+
+    noise = "--jitter 3 --wander 6 --wander-period 20 --seed 38"
+    expect report("--ui 11 --setup 1 --hold 1 --bits 16 {noise} --track 3") == [
+      "Violations: 2 of 8 edges",
+      "Worst margin: -1 fs, inside the mask (bit 13, folded to 5 fs)",
+      "Slips: 2 of 8 edges, 0 early and 2 late (first at bit 12)",
+      "Tracking: offset -3 to -1 fs, leaving shifts of -5 to 8 fs",
+    ]
+  })
+}
+
+test "the fastest clock chases the jitter, and with no edges a clock stays at 0" with scenarios {
+  with_tool(() => {
+    expect report("--ui 100000 --setup 20000 --hold 20000 --jitter 8000 --seed 3 --track 1") == [
+      "Violations: 2 of 484 edges",
+      "Worst margin: -3128 fs, inside the mask (bit 198, folded to 66872 fs)",
+      "Tracking: offset -24327 to 22197 fs, leaving shifts of -33128 to 32649 fs",
+    ]
+    expect report("--ui 100 --setup 10 --hold 10 --bits 1 --wander 30 --seed 3 --track 4") == [
+      "Violations: 0 of 0 edges",
+      "Worst margin: none, since the data never changes",
+      "Tracking: offset 0 to 0 fs, leaving shifts of 0 to 0 fs",
+    ]
+  })
+}
+
+test "the time constant is a whole number, at least 1, and is in the help" with scenarios {
+  with_tool(() => {
+    mask = "--ui 100 --setup 10 --hold 10"
+    for number in [0, -1] {
+      expect refusal("{mask} --track {number}") == "eye: --track: has to be at least 1 (see --help)"
+    }
+
+    for word in ["1.5", "fast", "1e3", ""] {
+      expect refusal("{mask} --track {word}").contains("--track")
+    }
+
+    expect report("{mask} --track {Int.max_value()}").size == 3
+    expect run_command("--help").stdout.contains("--track N")
+  })
+}
+
 test "a setting that's missing or makes no sense is refused" with scenarios {
   with_tool(() => {
     expect refusal("--ui 9 --setup 1") == "eye: --hold is needed (see --help)"
@@ -198,6 +275,16 @@ test "the picture shows the slips, and no edge is red for having slipped" with s
     expect svg.count(">Slips: 532 of 532 edges, 0 early and 532 late (first at bit 1)<") == 1
     expect svg.count("<path") == 532
     expect svg.contains(`stroke="#ff3b3b" stroke-opacity="1.00" stroke-width="1.2">` + "\n</g>")
+  })
+}
+
+test "the picture shows the Tracking line, and has a band only for slips" with scenarios {
+  with_tool(() => {
+    for (arguments, bands) in [("{all_late} --track 133", 0), (outrun, 1)] {
+      svg = picture(arguments)
+      for line in report(arguments) { expect svg.count(">{line}<") == 1 }
+      expect svg.count("#d9a6ff") == bands
+    }
   })
 }
 
