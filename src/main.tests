@@ -3,6 +3,7 @@ import codec
 import sha256
 import server/scenarios { CommandResult, check_all_or_nothing, read_file, run_command }
 import ./read_back { Curve }
+import ./signal { Edge }
 
 fn with_tool(scene: fn()) { scenarios.run(main, autostart: false, scene) }
 
@@ -337,18 +338,36 @@ fn slow_fold(time: Int, unit_interval: Int) -> Int {
   position
 }
 
-// Works out the report's third line from the rule's words, by ticking the clock once for each bit.
-fn slow_slip_line(link: Link) -> Text {
+// Works out the Slips line from the rule's words, by ticking the clock once for each bit.
+fn slow_slip_line(link: Link, edges: [Edge]) -> Text {
   var clocks: List<Int> = [link.unit_interval / 2]
   while clocks.size < link.bits { clocks.push(clocks[clocks.size - 1] + link.unit_interval) }
 
-  edges = link.edges()
   early = edges.filter(edge => edge.time < clocks[edge.bit - 1])
   late = edges.filter(edge => edge.time > clocks[edge.bit])
   first = (early + late).map(edge => edge.bit).min() else return ""
   count = "{early.size + late.size} of {edges.size} edges"
   "Slips: {count}, {early.size} early and {late.size} late (first at bit {first})\n"
 }
+
+// Works out each edge's offset from the rule's words, by adding up all the earlier errors afresh.
+fn slow_offsets(link: Link, time_constant: Int) -> List<Int> {
+  unit_interval = link.unit_interval
+  first = Link { ..link, jitter: 0 }.edges().first() else return []
+  start = Int(first.time) - first.bit * unit_interval
+  var offsets = List<Int>(), errors = List<Int>()
+  for edge in link.edges() {
+    offset = start + errors.sum().sign() * errors.sum().abs().floor_div(time_constant)
+    offsets.push(offset)
+    position = slow_fold(Int(edge.time) - offset, unit_interval)
+    if position < unit_interval / 2 { errors.push(position) }
+    if position > unit_interval / 2 { errors.push(position - unit_interval) }
+  }
+
+  offsets
+}
+
+fn slow_range(values: [Int]) -> Text { "{values.min() else 0} to {values.max() else 0} fs" }
 
 // An edge repeats in every unit interval, and the plot shows each copy that reaches into it. A
 // curve reaches 110/800 of a unit interval to each side.
@@ -399,9 +418,37 @@ test "the report and the picture match a slow model" (
 ) with scenarios {
   unit_interval = 2 * half_interval + if is_odd { 1 } else { 2 }
   link = Link { unit_interval, bits: 80, jitter, wander, wander_period: 15, seed }
+  expect_model(link, setup, hold, link.edges(), option: "", last_line: "")
+}
+
+test "with tracking, the report and the picture match a slow model" (
+  half_interval: Few,
+  is_odd: Bool,
+  setup: Few,
+  hold: Few,
+  jitter: Few,
+  wander: Few,
+  slowness: Few,
+  seed: u64,
+) with scenarios {
+  unit_interval = 2 * half_interval + if is_odd { 1 } else { 2 }
+  link = Link { unit_interval, bits: 80, jitter, wander, wander_period: 15, seed }
+  offsets = slow_offsets(link, slowness + 1)
+  var tracked = link.edges()
+  for at, offset in offsets { tracked[at].time -= offset }
+
+  shifts_left = tracked.map(edge => Int(edge.time) - edge.bit * unit_interval)
+  last_line =
+    "Tracking: offset {slow_range(offsets)}, leaving shifts of {slow_range(shifts_left)}\n"
+  expect_model(link, setup, hold, tracked, option: " --track {slowness + 1}", last_line: last_line)
+}
+
+// Runs the tool on a link, and expects it to judge and draw the edges as if they had these times.
+fn expect_model(link: Link, setup: Int, hold: Int, edges: [Edge], option: Str, last_line: Str) {
+  Link { unit_interval, bits, jitter, wander, wander_period, seed } = link
   var red = List<List<Curve>>(), blue = List<List<Curve>>()
   var least = Int.max_value(), worst = "", ring = 0
-  for edge in link.edges() {
+  for edge in edges {
     margin = slow_margin(Int(edge.time), unit_interval, setup, hold)
     position = slow_fold(Int(edge.time), unit_interval)
     curves = slow_curves(position, edge.is_rising, unit_interval)
@@ -414,13 +461,14 @@ test "the report and the picture match a slow model" (
     }
   }
 
-  slips = slow_slip_line(link)
+  slips = slow_slip_line(link, edges)
   with_tool(() => {
     mask = "--ui {unit_interval} --setup {setup} --hold {hold}"
-    noise = "--jitter {jitter} --wander {wander} --wander-period 15 --seed {seed}"
-    expect run_command("-o eye.svg --bits 80 {mask} {noise}") == CommandResult {
+    noise = "--jitter {jitter} --wander {wander} --wander-period {wander_period} --seed {seed}"
+    expect run_command("-o eye.svg --bits {bits} {mask} {noise}{option}") == CommandResult {
       stdout: "Violations: {red.size} of {red.size + blue.size} edges\nWorst margin: {worst}\n"
-        + slips,
+        + slips
+        + last_line,
     }
 
     svg = read_file("eye.svg") else panic("the picture wasn't saved")
