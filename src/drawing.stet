@@ -74,10 +74,14 @@ fn plot_top(measured: Eye) -> Int {
   if measured.tracking is none { 120 } else { 144 }
 }
 
+fn picture_height(measured: Eye) -> Int {
+  if measured.tracking is none { 660 } else { 702 }
+}
+
 // Begins the picture, and then the plot inside it, which clips whatever is drawn past its sides.
 fn opening(measured: Eye) -> Html {
   report = measured.summary()
-  height = plot_top(measured) + plot_height + 140
+  height = picture_height(measured)
   """
     <svg xmlns="http://www.w3.org/2000/svg" width="960" height="{height}" viewBox="0 0 960 {height}" font-family="sans-serif" font-size="14" fill="{label_color}">
     <title>Eye diagram</title>
@@ -121,7 +125,7 @@ fn closing(measured: Eye, link: Link) -> Html {
   """
     </svg>
     <g transform="translate({plot_left} {plot_top(measured)})">
-    {axes(measured.mask)}{worst_ring(measured)}{caption(measured.mask, link)}</g>
+    {axes(measured)}{worst_ring(measured)}{caption(measured.mask, link)}{tracking_caption(measured)}</g>
     </svg>
 
     """
@@ -198,7 +202,8 @@ fn curve(crossing: F64, is_rising: Bool) -> Text {
   "M{(crossing - F64(reach)).to_fixed(2)} {start}c{reach} 0 {reach} {rise} {2 * reach} {rise}"
 }
 
-fn axes(mask: Mask) -> Html {
+fn axes(measured: Eye) -> Html {
+  mask = measured.mask
   var ticks = List<Html>()
   for tenth in 0..=10 {
     x = plot_width * tenth / 10
@@ -209,14 +214,22 @@ fn axes(mask: Mask) -> Html {
       """)
   }
 
+  which_clock = if measured.tracking is none { "" } else { ", on the tracking clock" }
   """
-    {ticks}<text x="{plot_width / 2}" y="{plot_height + 46}" text-anchor="middle">Position in the unit interval of {mask.unit_interval} fs</text>
-    <text x="{x_of(mask.clock(), mask).to_fixed(2)}" y="-10" text-anchor="middle" fill="{mask_color}">setup ‹ clock edge › hold</text>
+    {ticks}<text x="{plot_width / 2}" y="{plot_height + 46}" text-anchor="middle">Position in the unit interval of {mask.unit_interval} fs{which_clock}</text>
+    <text x="{clock_label_x(measured).to_fixed(2)}" y="-10" text-anchor="middle" fill="{mask_color}">setup ‹ clock edge › hold</text>
     <text x="-8" y="{high + 5}" text-anchor="end">high</text>
     <text x="-8" y="{threshold + 5}" text-anchor="end">50%</text>
     <text x="-8" y="{low + 5}" text-anchor="end">low</text>
 
     """
+}
+
+// In a unit interval of 1 fs, the clock edge is at the plot's left side, where a wide font would
+// cut its label off. That's left alone for a fixed clock, whose saved pictures mustn't change.
+fn clock_label_x(measured: Eye) -> F64 {
+  x = x_of(measured.mask.clock(), measured.mask)
+  if measured.tracking is none { x } else { max(x, 30.0) }
 }
 
 fn worst_ring(measured: Eye) -> Html {
@@ -234,6 +247,14 @@ fn caption(mask: Mask, link: Link) -> Html {
     <text y="{plot_height + 80}">An edge is red if it crosses 50% inside the yellow mask or on its boundary. The ring marks the worst edge.</text>
     <text y="{plot_height + 102}" font-size="12">setup {mask.setup} fs · hold {mask.hold} fs · bits {link.bits} · seed {link.seed}</text>
     <text y="{plot_height + 120}" font-size="12">jitter {link.jitter} fs RMS · wander up to {link.wander} fs · wander period {link.wander_period} bits</text>
+
+    """
+}
+
+fn tracking_caption(measured: Eye) -> Html {
+  tracking = measured.tracking else return ""
+  """
+    <text y="{plot_height + 138}" font-size="12">track {tracking.time_constant} (the time constant of the clock's loop, in edges)</text>
 
     """
 }

@@ -289,6 +289,16 @@ test "the picture shows the Tracking line, and has a band only for slips" with s
   })
 }
 
+test "with tracking, the picture gives N, and says which clock its positions are on"
+    with scenarios {
+  with_tool(() => {
+    svg = picture("{noisy} --track 1667")
+    expect svg.contains(">track 1667 ")
+    expect svg.contains(">Position in the unit interval of 1000 fs, on the tracking clock<")
+    expect not picture(noisy).lower_ascii().contains("track")
+  })
+}
+
 test "there's no report if the picture can't be saved" with scenarios {
   with_tool(() => {
     expect run_command("-o missing/eye.svg {noisy}") == CommandResult {
