@@ -9,33 +9,58 @@ pub type TimeConstant = Int where it >= 1, "has to be at least 1"
 // The values from one to another, including both.
 pub data Range { least: i128, greatest: i128 }
 
+// A run's bits are shared out evenly among this many columns, however many there are.
+pub const column_count = 800
+
+// The edges of one column. Their shifts are from their ideal times, and not from the clock.
+pub data Column { number: Int, shifts: Range, offsets: Range }
+
 // What the clock did over a run.
 pub data Tracking {
   time_constant: TimeConstant,
   offsets: Range,
-  shifts_left: Range,  // each edge's shift less its offset
+  shifts_left: Range,     // each edge's shift less its offset
+  columns: List<Column>,  // those that have an edge, in order
 }
 
-// Returns the edges at their tracked times, and what the clock did.
+// Returns the edges at their tracked times, and what the clock did. The edges are moved in place,
+// so that the longest run needs no more memory than it does with a fixed clock.
 pub fn track(
-  edges: [Edge],
+  take edges: List<Edge>,
   link: Link,
   mask: Mask,
   time_constant: TimeConstant,
 ) -> (List<Edge>, Tracking) {
   offsets = clock_offsets(edges, mask, starting_offset(link, edges), time_constant)
-  tracked =
-    List.filled_by(edges.size, at => Edge { ..edges[at], time: edges[at].time - offsets[at] })
+  columns = columns_of(edges, offsets, link)
+  for at, offset in offsets { edges[at].time -= offset }
   tracking = Tracking {
     time_constant,
     offsets: range_of(offsets, offset => offset),
-    shifts_left: range_of(tracked, edge => shift_of(edge, mask)),
+    shifts_left: range_of(edges, edge => shift_of(edge, link)),
+    columns,
   }
 
-  (tracked, tracking)
+  (edges, tracking)
 }
 
-fn shift_of(edge: Edge, mask: Mask) -> i128 { edge.time - i128(edge.bit) * mask.unit_interval }
+fn columns_of(edges: [Edge], offsets: [i128], link: Link) -> List<Column> {
+  var columns = List<Column>()
+  for at, edge in edges {
+    number = edge.bit * column_count / link.bits
+    shift = shift_of(edge, link)
+    if edit columns.last() is some(last) and last.number == number {
+      last.shifts = last.shifts.including(shift)
+      last.offsets = last.offsets.including(offsets[at])
+    } else {
+      columns.push(Column { number, shifts: Range.only(shift), offsets: Range.only(offsets[at]) })
+    }
+  }
+
+  columns
+}
+
+fn shift_of(edge: Edge, link: Link) -> i128 { edge.time - i128(edge.bit) * link.unit_interval }
 
 // Both ends are 0 if there are no items.
 fn range_of<T>(items: [T], value_of: fn(T) -> i128) -> Range {

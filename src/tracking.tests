@@ -50,3 +50,17 @@ test "the clock can drift further than an Int holds" {
   edges = edges_of([step, -step, 0, step, -step, 0], 3 * step)
   expect clock_offsets(edges, mask, 0, 1) == List.filled_by(6, at => i128(step) * at)
 }
+
+fn range(least: Int, greatest: Int) -> Range { Range { least, greatest } }
+
+test "a column holds the whole range of its edges, and one with no edge is left out" {
+  // There are four bits to a column.
+  link = Link { unit_interval: 100, bits: 3200, jitter: 0, wander: 0, wander_period: 1, seed: 0 }
+  last = Edge { bit: 3199, time: 319_905, is_rising: true }
+  (_, tracking) = track(edges_of([10, -220, 25, 2]) + [last], link, typical, 1)
+  expect tracking.columns == [
+    Column { number: 0, shifts: range(-220, 25), offsets: range(-20, 10) },
+    Column { number: 1, shifts: range(2, 2), offsets: range(25, 25) },
+    Column { number: 799, shifts: range(5, 5), offsets: range(2, 2) },
+  ]
+}
