@@ -1,8 +1,12 @@
 // Draws an eye diagram as SVG. Red is kept for violating edges, with one element for each.
+part shift_plot
+
 import markup
+import ./axis { Axis }
 import ./eye { Eye }
 import ./signal { Edge, Link }
 import ./timing { Mask }
+import ./tracking { Column, Range, Tracking }
 
 // The plot is one unit interval wide. Inside it, coordinates start from its top left corner.
 const plot_left = 80
@@ -75,7 +79,8 @@ fn plot_top(measured: Eye) -> Int {
 }
 
 fn picture_height(measured: Eye) -> Int {
-  if measured.tracking is none { 660 } else { 702 }
+  if measured.tracking is none { return 660 }
+  plot_top(measured) + shift_plot_top + shift_plot_height + 66
 }
 
 // Begins the picture, and then the plot inside it, which clips whatever is drawn past its sides.
@@ -125,7 +130,7 @@ fn closing(measured: Eye, link: Link) -> Html {
   """
     </svg>
     <g transform="translate({plot_left} {plot_top(measured)})">
-    {axes(measured)}{worst_ring(measured)}{caption(measured.mask, link)}{tracking_caption(measured)}</g>
+    {axes(measured)}{worst_ring(measured)}{caption(measured.mask, link)}{tracking_caption(measured)}{shift_plot(measured, link)}</g>
     </svg>
 
     """
@@ -252,9 +257,9 @@ fn caption(mask: Mask, link: Link) -> Html {
 }
 
 fn tracking_caption(measured: Eye) -> Html {
-  tracking = measured.tracking else return ""
+  Tracking { time_constant, .. } = measured.tracking else return ""
   """
-    <text y="{plot_height + 138}" font-size="12">track {tracking.time_constant} (the time constant of the clock's loop, in edges)</text>
+    <text y="{plot_height + 138}" font-size="12">track {time_constant} (the time constant of the clock's loop, in edges)</text>
 
     """
 }

@@ -15,7 +15,7 @@ pub data Picture {
 
 pub fn picture(svg: Str, unit_interval: Int) -> Picture {
   var found = Picture {}, stroke: Str = ""
-  for line in svg.lines() {
+  for line in svg.cut_text(shift_plot_opening).0.lines() {
     match line.cut(' ').0 {
       "<g" => stroke = if line.contains("stroke=") { attribute(line, "stroke") } else { "" }
       "</g>" => stroke = ""
@@ -39,6 +39,59 @@ pub fn picture(svg: Str, unit_interval: Int) -> Picture {
   }
 
   found
+}
+
+const shift_plot_opening = `<g id="shift-plot"`
+
+// An upright stroke, from its least value to its greatest.
+pub data Stroke { x: F64, least: F64, greatest: F64 }
+
+// Each tick is its label's number and its place. Heights are in femtoseconds, as someone would read
+// them from the ticks.
+pub data ShiftPlot {
+  bit_ticks: List<(F64, F64)>,
+  time_ticks: List<(F64, F64)>,
+  zero_line: F64,
+  shifts: List<Stroke>,
+  offsets: List<Stroke>,
+}
+
+pub fn shift_plot(svg: Str) -> ShiftPlot {
+  (_, some(plot)) = svg.cut_text(shift_plot_opening) else panic("there's no second plot")
+  [shifts, offsets, zero] =
+    plot.lines().filter(line => line.contains(" id=")) else panic("it has three marks")
+  expect attribute(zero, "y1") == attribute(zero, "y2") and attribute(zero, "x2") == "800"
+
+  time_ticks = ticks(plot, "end", "y")
+  ShiftPlot {
+    bit_ticks: ticks(plot, "middle", "x"),
+    time_ticks,
+    zero_line: time_at(number(attribute(zero, "y1")), time_ticks),
+    shifts: strokes(attribute(shifts, "d").replace("M", " "), time_ticks),
+    offsets: strokes(attribute(offsets, "points"), time_ticks),
+  }
+}
+
+fn ticks(plot: Str, anchor: Str, coordinate: Str) -> List<(F64, F64)> {
+  plot.lines()
+    .filter(line => line.contains("text-anchor=\"{anchor}\""))
+    .filter_map(line => (try content(line).to_float(), number(attribute(line, coordinate))))
+}
+
+// Later times have to be higher up, and all of them inside the plot, which is 260 high.
+fn time_at(y: F64, time_ticks: [(F64, F64)]) -> F64 {
+  (least, bottom) = time_ticks[0]
+  (greatest, top) = time_ticks[time_ticks.size - 1]
+  expect least < greatest and 0.0 <= top <= y <= bottom <= 260.0
+  least + (greatest - least) * (bottom - y) / (bottom - top)
+}
+
+fn strokes(points: Str, time_ticks: [(F64, F64)]) -> List<Stroke> {
+  numbers(points).chunks(4).map(ends => {
+    [x, from, other_x, to] = ends else panic("a stroke has two ends")
+    expect x == other_x
+    Stroke { x, least: time_at(from, time_ticks), greatest: time_at(to, time_ticks) }
+  })
 }
 
 fn attribute(line: Str, name: Str) -> Str {
