@@ -1,6 +1,7 @@
 #!/usr/bin/env python3
 """Reads the built program's pictures with an XML parser, and compares them with its reports."""
 import hashlib
+import itertools
 import os
 import re
 import subprocess
@@ -24,7 +25,7 @@ def check_heading(root, report):
     assert [text.text for text in texts] == report.splitlines(), report
 
     _, *bands = root.findall(SVG + "rect")
-    assert len(bands) == len(texts) - 2, report
+    assert len(bands) == report.count("\nSlips: "), report
     for band in bands:
         top = float(band.get("y"))
         bottom = top + float(band.get("height"))
@@ -76,3 +77,67 @@ assert red > 0 and blue > 0
 for mask in ["--ui 1 --setup 0 --hold 0", "--ui 3 --setup 0 --hold 0", "--ui 100 --setup 70 --hold 5"]:
     assert "\nSlips: " in run(f"{mask} --jitter 50")[0]
     check(f"{mask} --jitter 50")
+
+
+def text_width(text):
+    """In font sizes. It's a little more than in DejaVu Sans, which is a wide font."""
+    widths = {" ,.:'·ijl": 0.34, "()-‹›frt": 0.42, "mw%MW": 1.0, "ABCEPRSTV": 0.7}
+    return sum(next((widths[some] for some in widths if char in some), 0.64) for char in text)
+
+
+def text_boxes(element, x=0.0, y=0.0, size=14.0):
+    """Yields each text, with its left, top, right and bottom in the whole picture."""
+    size = float(element.get("font-size", size))
+    if element.tag == SVG + "text":
+        width = size * text_width(element.text) * (1.15 if element.get("font-weight") else 1)
+        anchor = {"start": 0, "middle": 0.5, "end": 1}[element.get("text-anchor", "start")]
+        left = x + float(element.get("x", 0)) - anchor * width
+        baseline = y + float(element.get("y")) + float(element.get("dy", 0))
+        yield element.text, left, baseline - 0.93 * size, left + width, baseline + 0.24 * size
+
+    right, down = map(float, re.findall(r"\d+", element.get("transform", "0 0")))
+    for child in element:
+        yield from text_boxes(child, x + right, y + down, size)
+
+
+def check_tracking(arguments, time_constant):
+    """Checks the picture's layout too, and returns the report."""
+    tracked = f"{arguments} --track {time_constant}"
+    check(tracked)
+    report, picture = run(tracked)
+    root = ElementTree.fromstring(picture)
+    eye = root.find(SVG + "svg")
+    assert (eye.get("width"), eye.get("height")) == ("800", "400")
+
+    _, plot = picture.split(b'<g id="shift-plot"')
+    assert len(plot) < 60_000, f"{tracked}: the plot takes {len(plot)} bytes"
+
+    boxes = list(text_boxes(root))
+    width, height = float(root.get("width")), float(root.get("height"))
+    for text, left, top, right, bottom in boxes:
+        assert 0 <= left and right <= width and 0 <= top and bottom <= height, f"{tracked}: {text}"
+    for a, b in itertools.combinations(boxes, 2):
+        is_apart = a[3] <= b[1] or b[3] <= a[1] or a[4] <= b[2] or b[4] <= a[2]
+        assert is_apart, f"{tracked}: {a} overlaps {b}"
+    return report
+
+
+typical = "--ui 100000 --setup 20000 --hold 20000"
+assert "Slips" not in check_tracking(f"{typical} --bits 1000000 --jitter 3000 --wander 9000", 133)
+assert "of 0 edges" in check_tracking(f"{typical} --bits 1 --wander 30", MOST)
+assert "of 1 edge" in check_tracking(f"{typical} --bits 2 --jitter 200 --seed 25", 1)
+assert "offset 0 to 0 fs" in check_tracking(typical, 8)
+for unit_interval in [1, 2, 3]:
+    assert "Slips" in check_tracking(f"--ui {unit_interval} --setup 0 --hold 0 --jitter 50", 2)
+
+# Every length of label, on the second plot's scale and in the Tracking line.
+for digits in range(19):
+    check_tracking(f"--ui {10**digits} --setup 0 --hold 0 --bits 300 --wander {8 * 10**digits}", 2)
+
+# A clock that's outrun drifts further than 64 bits hold, and the run isn't refused.
+report = check_tracking(
+    f"--ui {MOST} --setup {MOST} --hold {MOST} --bits 100000 --jitter {MOST // 8}"
+    f" --wander {MOST // 2} --wander-period 2 --seed {2**64 - 1}",
+    1,
+)
+assert max(int(number) for number in re.findall(r"\d+", report.splitlines()[-1])) > 2**64, report
