@@ -35,6 +35,17 @@ pub fn Eye.new(mask: Mask, edges: [Edge], take tracked_by: Tracking? = none) -> 
 
 // Judges a link's edges by a clock that tracks them, or with no time constant, by a fixed one.
 pub fn Eye.of_link(link: Link, mask: Mask, track: TimeConstant?) -> Eye {
+  // Either way it's the same signal, and only the signal can be refused.
+  claim fails == (link.edges() fails)
+  claim if succeeds and link.edges() returns edges {
+    match track {
+      none => result == Eye(mask, edges)
+      some(n) => if tracking.track(edges, link, mask, n) returns (tracked, tracked_by) {
+        result == Eye(mask, tracked, tracked_by)
+      }
+    }
+  }
+
   time_constant = track else return Eye(mask, link.edges())
   (tracked, tracked_by) = tracking.track(link.edges(), link, mask, time_constant)
   Eye(mask, tracked, tracked_by)
@@ -120,6 +131,12 @@ pub fn Eye.summary(self) -> List<Text> {
       and result[2].ends_with(", {early} early and {late} late (first at bit {first_bit})")
   }
 
+  claim if @tracking is some(Tracking { offsets, shifts_left, .. }) {
+    result[result.size - 1]
+      == "Tracking: offset {offsets.least} to {offsets.greatest} fs, "
+        + "leaving shifts of {shifts_left.least} to {shifts_left.greatest} fs"
+  }
+
   noun = if @edge_count() == 1 { "edge" } else { "edges" }
   total = "{@edge_count()} {noun}"
   var lines: List<Text> = ["Violations: {@violating.size} of {total}", @margin_line()]
@@ -140,10 +157,10 @@ pub fn Eye.summary(self) -> List<Text> {
 }
 
 // A link that would read a wrong bit never looks clean. If the report counts no violation and has
-// no third line, each edge comes after the previous bit's hold time and before its own setup time.
-pub proof fn clean_report_is_safe(mask: Mask, edges: [Edge]) {
-  claim if Eye(mask, edges).summary() returns report
-      and report.size == 2
+// no Slips line, each edge comes after the previous bit's hold time and before its own setup time.
+pub proof fn clean_report_is_safe(mask: Mask, edges: [Edge], tracked_by: Tracking?) {
+  claim if Eye(mask, edges, tracked_by).summary() returns report
+      and report.size == (if tracked_by is none { 2 } else { 3 })
       and report[0].starts_with("Violations: 0 of ") {
     every edge in edges {
       mask.clock_time(Cycle { number: edge.bit - 1 }) + mask.hold < edge.time

@@ -32,6 +32,14 @@ fn shift_plot(measured: Eye, link: Link) -> Html {
 }
 
 fn shift_scale(columns: [Column]) -> Axis {
+  claim result.from <= 0 <= result.to and result.from < result.to
+  claim every column in columns {
+    result.from <= column.shifts.least
+      and column.shifts.greatest <= result.to
+      and result.from <= column.offsets.least
+      and column.offsets.greatest <= result.to
+  }
+
   var least = i128(0), greatest = i128(0)
   for column in columns {
     least = min(least, min(column.shifts.least, column.offsets.least))

@@ -31,6 +31,45 @@ pub fn track(
   mask: Mask,
   time_constant: TimeConstant,
 ) -> (List<Edge>, Tracking) {
+  spec given = old edges
+  spec start = starting_offset(link, given)
+
+  // Only an edge's time changes, and by the offset that the edges before it left.
+  claim result.0.size == given.size
+  claim every at, edge in result.0 {
+    edge.bit == given[at].bit
+      and edge.is_rising == given[at].is_rising
+      and edge.time == given[at].time - offset_after(given[..at], mask, start, time_constant)
+  }
+
+  // The ranges hold every edge's values, and each end is some edge's.
+  claim every at, edge in result.0 {
+    result.1.offsets.holds(given[at].time - edge.time)
+      and result.1.shifts_left.holds(edge.time - edge.bit * link.unit_interval)
+  }
+
+  claim if given.is_empty() {
+    result.1.offsets == Range { least: 0, greatest: 0 } and result.1.shifts_left == result.1.offsets
+  } else {
+    every end in [result.1.offsets.least, result.1.offsets.greatest] {
+      any at, edge in result.0 { end == given[at].time - edge.time }
+    }
+      and every end in [result.1.shifts_left.least, result.1.shifts_left.greatest] {
+        any edge in result.0 { end == edge.time - edge.bit * link.unit_interval }
+      }
+  }
+
+  // Each edge is in its column's ranges, with the shift that it had before it was tracked.
+  claim every at, edge in given {
+    any column in result.1.columns {
+      column.number == edge.bit * column_count / link.bits
+        and column.shifts.holds(edge.time - edge.bit * link.unit_interval)
+        and column.offsets.holds(edge.time - result.0[at].time)
+    }
+  }
+
+  claim result.1.time_constant == time_constant
+
   offsets = clock_offsets(edges, mask, starting_offset(link, edges), time_constant)
   columns = columns_of(edges, offsets, link)
   for at, offset in offsets { edges[at].time -= offset }
@@ -41,10 +80,25 @@ pub fn track(
     columns,
   }
 
+  // These only make the proof quicker.
+  prove every offset in offsets { tracking.offsets.holds(offset) }
+  prove every edge in edges {
+    tracking.shifts_left.holds(edge.time - edge.bit * link.unit_interval)
+  }
+
   (edges, tracking)
 }
 
 fn columns_of(edges: [Edge], offsets: [i128], link: Link) -> List<Column> {
+  // No outlier is lost.
+  claim every at, edge in edges {
+    any column in result {
+      column.number == edge.bit * column_count / link.bits
+        and column.shifts.holds(edge.time - edge.bit * link.unit_interval)
+        and column.offsets.holds(offsets[at])
+    }
+  }
+
   var columns = List<Column>()
   for at, edge in edges {
     number = edge.bit * column_count / link.bits
@@ -70,14 +124,52 @@ fn range_of<T>(items: [T], value_of: fn(T) -> i128) -> Range {
   range
 }
 
+pub spec fn Range.holds(self, value: Int) -> Bool { @least <= value <= @greatest }
+
 fn Range.only(value: i128) -> Range { Range { least: value, greatest: value } }
 
 fn Range.including(self, value: i128) -> Range {
   Range { least: min(@least, value), greatest: max(@greatest, value) }
 }
 
+// An edge's error, in the words of the rule.
+pub spec fn error_at(tracked_time: Int, mask: Mask) -> Int {
+  position = tracked_time.floor_mod(mask.unit_interval)
+  clock = mask.unit_interval / 2
+  if position < clock {
+    position
+  } else if position > clock {
+    position - mask.unit_interval
+  } else {
+    0
+  }
+}
+
+// The sum of these edges' errors, each at the offset that the ones before it left.
+pub spec fn sum_of_errors(
+  edges: [Edge],
+  mask: Mask,
+  start: Int,
+  time_constant: TimeConstant,
+) -> Int {
+  last = edges.last() else return 0
+  earlier = sum_of_errors(edges[..edges.size - 1], mask, start, time_constant)
+  earlier + error_at(last.time - (start + earlier / time_constant), mask)
+}
+
+pub spec fn offset_after(
+  edges: [Edge],
+  mask: Mask,
+  start: Int,
+  time_constant: TimeConstant,
+) -> Int {
+  start + sum_of_errors(edges, mask, start, time_constant) / time_constant
+}
+
 // Returns how late an edge looks to a receiver, which can't tell which bit it belongs to.
 fn phase_error(tracked_time: i128, mask: Mask) -> Int {
+  claim result == error_at(tracked_time, mask)
+
   position = timing.fold(tracked_time, mask.unit_interval)
   if position == mask.clock() { return 0 }
   if position < mask.clock() { position } else { position - mask.unit_interval }
@@ -91,12 +183,38 @@ fn starting_offset(link: Link, edges: [Edge]) -> Int {
 
 // Returns the offset that each edge is judged by.
 fn clock_offsets(edges: [Edge], mask: Mask, start: Int, time_constant: TimeConstant) -> List<i128> {
+  claim result.size == edges.size
+
+  // An edge's offset follows from the edges before it, so it has no say in how it's judged.
+  claim every at, offset in result {
+    offset == offset_after(edges[..at], mask, start, time_constant)
+  }
+
   var offsets = List<i128>(), error_sum = i128(0)
-  for edge in edges {
+  for at, edge in edges {
+    invariant error_sum == sum_of_errors(edges[..at], mask, start, time_constant)
+
     offset = start + error_sum / time_constant
     offsets.push(offset)
     error_sum += phase_error(edge.time - offset, mask)
   }
 
   offsets
+}
+
+// An edge moves the clock only the way that its error points, and by at most that error's size over
+// the time constant, rounded up. The last of these edges is the one that moves it.
+pub proof fn an_edge_moves_the_clock_gently(
+  edges: [Edge],
+  mask: Mask,
+  start: Int,
+  time_constant: TimeConstant,
+) {
+  require edges.size > 0
+
+  spec judged_by = offset_after(edges[..edges.size - 1], mask, start, time_constant)
+  spec error = error_at(edges[edges.size - 1].time - judged_by, mask)
+  spec step = offset_after(edges, mask, start, time_constant) - judged_by
+  claim if error > 0 { step >= 0 } else if error < 0 { step <= 0 } else { step == 0 }
+  claim step.abs() <= error.abs().ceil_div(time_constant)
 }
