@@ -13,3 +13,8 @@ report=$(run --jitter 20 --wander 90)
 [ "$report" = "Violations: 11896939 of 49996210 edges
 Worst margin: -10 fs, inside the mask (bit 159, folded to 50 fs)
 Slips: 20168331 of 49996210 edges, 10084161 early and 10084170 late (first at bit 2)" ]
+
+report=$(run --jitter 5 --wander 90 --wander-period 20000 --track 133)
+[ "$report" = "Violations: 0 of 49996210 edges
+Worst margin: 9 fs, clear of the mask (bit 51574230, folded to 69 fs)
+Tracking: offset -90 to 90 fs, leaving shifts of -31 to 30 fs" ]
