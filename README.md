@@ -21,6 +21,7 @@ Build it with `stet release -o out/eye`. This is a 10 Gb/s link, with times in f
 | `--wander` | The furthest that the edges wander, early or late | 0 |
 | `--wander-period` | About how many bits pass between the wander's peaks | 200 |
 | `--seed` | Chooses the bits, the jitter and the wander | 0 |
+| `--track` | Lets the clock follow the wander. It's the loop's time constant, in edges | a fixed clock |
 
 An edge's margin is its distance from the mask. It's negative inside the mask, and zero on the
 boundary, which counts as a violation. The exit code is 0 whether or not there are violations or
@@ -39,14 +40,39 @@ grow in proportion to the bits, so the most that are accepted, 100000000, need a
 memory. A browser is much slower: it may take ten seconds to show 100,000 bits, and minutes to show
 a million. For the report alone, use `--out /dev/null`.
 
+## A clock that tracks the wander
+A real receiver recovers its clock from the data, so it follows slow wander and fails on fast
+wander. The link above fails with a fixed clock, and passes with `--track`:
+
+    $ out/eye --ui 100000 --setup 25000 --hold 20000 --bits 2000 \
+        --jitter 4000 --wander 24000 --wander-period 200 --seed 1 --track 8 --out eye.svg
+    Violations: 0 of 1004 edges
+    Worst margin: 2752 fs, clear of the mask (bit 593, folded to 22248 fs)
+    Tracking: offset -23389 to 20283 fs, leaving shifts of -16723 to 22248 fs
+
+With `--track N`, the loop's bandwidth is about the bit rate / (4πN), so the common bit rate / 1667
+is `--track 133`.
+
+An edge's *shift* is its time less its ideal time, and the clock's *offset* is how late the clock
+is. It starts locked to the wander. Each edge is judged at its *tracked time*, which is its time
+less the offset, and then moves the clock by 1/N of its *error*, which is how late it looks once
+it's folded. So a clock that's outrun may lock onto a neighboring bit. Its edges can then look
+clear, but count as slips.
+
+The report's last line gives the range of the offset, and that of each edge's shift less its offset,
+not folded. The eye is drawn on the tracking clock. Under it, a second plot shows the shifts and the
+offset bit by bit, where you can watch the clock follow, lag or let go. Edges that share a pixel
+show as their whole range. The plot adds under 60 kB, and tracking takes no more memory.
+
 ## What's proved
 Each proof covers the runs that finish, and none says that there's enough memory. They take the
-settings as given, since it's only tested that each option reaches the right one.
+settings as given, since it's only tested that each option reaches the right one. With `--track`,
+the rules for folds, violations, slips, colors and margins are proved of the tracked times.
 
 - A folded position is from zero up to, but not including, the unit interval, and differs from the
   edge's time by a whole number of unit intervals.
 - An edge is a violation exactly when it's in some clock edge's window, boundaries included.
-- The report has a third line exactly when an edge has moved past one of its own two clock edges.
+- The report has a Slips line exactly when an edge has moved past one of its own two clock edges.
   It counts exactly those edges, as early or late, and gives the lowest bit among them. That the
   picture shows this line is only tested.
 - If the report shows no violation and no slip, every edge is between its own two clock edges, and
@@ -66,6 +92,17 @@ settings as given, since it's only tested that each option reaches the right one
 - A bit has at most one edge, and bit 0 has none. Which bits have one depends only on the seed and
   the number of bits. From bit to bit the edges rise and fall in turn, though heavy jitter or wander
   can swap their order in time.
+- Tracking judges the same signal, and changes only each edge's time, by the clock's offset. That's
+  the start plus the sum of the earlier edges' errors over N, rounded toward zero, so an edge moves
+  the clock only after it has been judged. That the start is the first edge's shift with no jitter
+  is only tested.
+- An edge moves the clock only the way that its error points, by at most that error's size over N,
+  rounded up.
+- The Tracking line's ranges hold every edge's values, and each end is some edge's. With no edges,
+  all four numbers are 0.
+- Each edge's shift and offset are in the ranges that are kept for its pixel of the second plot,
+  and the scale that's chosen holds those ranges and zero. Drawing them there is only tested, as is
+  that they're no wider than they need be.
 - What's drawn is worked out from the options alone, so one build draws the same picture for the
   same options. The report is of that picture, and is printed only once it's saved.
 
@@ -74,10 +111,13 @@ settings as given, since it's only tested that each option reaches the right one
   each edge's color, position, direction and wrapped copy, the mask, the clock line, the ring and
   the slips. An XML parser counts the red edges of a million bits, and checks that the slips' band
   is clear of the text above and below it.
+- With tracking, the slow model also checks the second plot's marks, ticks and zero line. A script
+  checks its size, and that no text overlaps or is cut off, by estimating the text's width in a wide
+  font. Runs whose offset passes 2^63 fs still finish.
 - Each option reaches its setting, valid ones are accepted, and bad ones are refused.
   `PROGRAM=out/eye sh slow/most_bits.sh` runs the most bits, which the other tests don't.
 - A saved seed keeps its picture from one build to the next. Tests hold some known edges and
-  pictures, and the example above. A new toolchain may change its random numbers' last digits, and
+  pictures, and the examples above. A new toolchain may change its random numbers' last digits, and
   these tests are there to notice, though they can't try every seed.
 - About half of the bits have an edge, and more bits continue the same signal.
 - The wander is smooth, and has the strength and period that were asked for. The jitter has the

@@ -222,7 +222,7 @@ test "the same inputs and seed give the same picture" (seed: u64) with scenarios
   })
 }
 
-// Users save seeds, so the pictures in the next three tests should only ever change on purpose. If
+// Users save seeds, so the pictures in the next four tests should only ever change on purpose. If
 // the signal in signal.tests is still the same, then only the drawing has changed.
 const known_picture: Str = embed "golden/noisy.svg"
 const readme: Str = embed "../README.md"
@@ -244,6 +244,20 @@ test "README.md's example gives its report, and the picture that it always has" 
       == CommandResult { stdout: "{count.trim()}\n{margin.trim()}\n" }
     expect fingerprint(read_file("eye.svg") else panic("the picture wasn't saved"))
       == "21fe37a4b7678de4e543dae1d1f79507b04c5473ede5c0d90769134b28505181"
+  })
+}
+
+test "README.md's link passes with tracking, and gives the picture that it always has"
+    with scenarios {
+  [_, fixed, tracked] = readme.split_text("$ out/eye ").list() else panic("there are two examples")
+  [command, more_options, count, margin, ranges, ..] =
+    tracked.lines() else panic("it has five lines")
+  expect fixed.starts_with("{command}\n{more_options.replace(" --track 8", "")}\n")
+  with_tool(() => {
+    expect run_command("{command.trim_suffix(`\`)}{more_options.trim()}")
+      == CommandResult { stdout: "{count.trim()}\n{margin.trim()}\n{ranges.trim()}\n" }
+    expect fingerprint(read_file("eye.svg") else panic("the picture wasn't saved"))
+      == "f4a3dad3cd88132024e8951554ff06f067613dba4ba3842d94261af2397e4b6d"
   })
 }
 
