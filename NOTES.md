@@ -1,7 +1,9 @@
 # Notes
 
 ## Open questions
-None.
+- Should `--thin` ever leave out a red edge? It leaves out what "the picture can do without", and by
+  rule 3 that's never a red one. So a run with very many violations still makes a large picture, in
+  which red has more than its share. Thinning them too would mean changing that rule in SPEC.md.
 
 ## Rules that must always hold
 1. A folded edge is at a position from zero up to, but not including, the unit interval, and that
@@ -21,6 +23,9 @@ None.
 10. The Tracking line's ranges hold every edge's values, and each end is some edge's.
 11. With tracking, the rules for folds, violations, red edges, the worst margin and slips all hold
     of the tracked times.
+12. `--thin` never changes what's printed.
+13. Every edge of the sample is drawn, as is the worst edge, and no edge is drawn twice.
+14. The Showing line's first number is the number of edges that the eye really holds.
 
 ## Other rules
 - Bits count from 0, and bit n ideally begins at n unit intervals. Bit 0 has no edge, and nor does
@@ -58,7 +63,15 @@ None.
   more bits continue the same signal.
 - Wander needn't start from zero, so a run that's much shorter than its period sees a nearly fixed
   offset. A period under about ten bits is too short for the edges to follow, and looks like jitter.
-- Every clear edge is drawn, however many there are.
+- Every edge is drawn, however many there are, unless the run has more than `--thin N`. Then its E
+  edges are numbered from 0 in the order of their bits, red and blue alike, and the sample is those
+  numbered i × E / N, rounded down, for each i from 0 to N − 1. The eye holds the sample, the worst
+  edge and every red edge, and no others. A slip isn't kept for being one.
+- Like any other setting, `--thin`'s N has to fit in 64 bits.
+- A drawn edge keeps its position, direction and color. Each color's faintness goes by how many of
+  its edges are drawn. The report and the second plot cover every edge, drawn or not.
+- Only if an edge was left out, the picture has a Showing line under the settings, where it overlaps
+  nothing and isn't cut off. Otherwise the picture is exactly the one without `--thin`.
 - An edge's slope is only for looks. A blue edge's tail may enter the mask, since it's timed where
   it crosses 50%.
 - A run in which an edge moves by more than 2^63 fs, by its jitter alone or with its wander, is
