@@ -1,6 +1,7 @@
 // Sorts a signal's edges into those that violate the mask and those that are clear of it, and
 // counts those that have slipped.
 import ./signal { Edge, Link }
+import ./thinning { Target, Thinned }
 import ./timing { Cycle, Mask }
 import ./tracking { TimeConstant, Tracking }
 
@@ -11,11 +12,17 @@ pub type Eye {
   pub readonly violating: List<Edge>,
   pub readonly slips: Slips?,
   pub readonly tracking: Tracking?,  // If there is one, the edges are at their tracked times.
+  pub readonly thinned: Thinned?,    // This is only for the drawing, and the report ignores it.
 }
   claim every edge in @clear { not @mask.is_violated_at(edge.time) }
   claim every edge in @violating { @mask.is_violated_at(edge.time) }
 
-pub fn Eye.new(mask: Mask, edges: [Edge], take tracked_by: Tracking? = none) -> Eye {
+pub fn Eye.new(
+  mask: Mask,
+  edges: [Edge],
+  take tracked_by: Tracking? = none,
+  thin: Target? = none,
+) -> Eye {
   claim result.mask == mask and result.tracking == tracked_by
   claim result.clear == edges.filter(edge => not mask.is_violated_at(edge.time))
   claim result.violating == edges.filter(edge => mask.is_violated_at(edge.time))
@@ -24,13 +31,21 @@ pub fn Eye.new(mask: Mask, edges: [Edge], take tracked_by: Tracking? = none) -> 
   // No edge is lost or counted twice.
   claim result.edge_count() == edges.size
 
-  Eye {
+  var measured = Eye {
     mask,
     clear: edges.filter(edge => not mask.is_violated_at(edge.time)),
     violating: edges.filter(edge => mask.is_violated_at(edge.time)),
     slips: count_slips(mask, edges),
     tracking: tracked_by,
+    thinned: none,
   }
+
+  if thin is some(target) and target < edges.size {
+    clear = thinning.clear_edges_to_draw(edges, mask, measured.worst(), target)
+    if clear.size < measured.clear.size { measured.thinned = Thinned { target, clear } }
+  }
+
+  measured
 }
 
 // Judges a link's edges by a clock that tracks them, or with no time constant, by a fixed one.
@@ -91,6 +106,10 @@ spec fn has_slipped(mask: Mask, edge: Edge) -> Bool {
 }
 
 pub fn Eye.edge_count(self) -> Int { @clear.size + @violating.size }
+
+pub fn Eye.drawn_clear(self) -> [Edge] {
+  if @thinned is some(thinned) { thinned.clear } else { @clear }
+}
 
 // Returns the edge with the least margin, or the one with the lowest bit if there's a tie.
 pub fn Eye.worst(self) -> Edge? {

@@ -2,12 +2,12 @@
 const typical = Mask { unit_interval: 100, setup: 20, hold: 10 }
 
 // Makes an eye in which bits 1, 2, 3 and so on have edges that are moved by these amounts.
-fn eye_of(shifts: [Int]) -> Eye {
+fn eye_of(shifts: [Int], thin: Target? = none) -> Eye {
   edges = List.filled_by(shifts.size, at => {
     Edge { bit: at + 1, time: i128(100 * (at + 1) + shifts[at]), is_rising: at % 2 == 0 }
   })
 
-  Eye(typical, edges)
+  Eye(typical, edges, thin: thin)
 }
 
 test "with no violations, the worst edge is the nearest on either side" {
@@ -64,4 +64,31 @@ test "the first slip has the lowest bit, even if its edge is later in time and i
     Edge { bit: 1, time: 100, is_rising: true },
   ]
   expect Eye(typical, edges).slips == Slips { early: 1, late: 2, first_bit: 2 }
+}
+
+// Returns the bits of the clear edges that are drawn, if any were left out.
+fn bits_kept(shifts: [Int], target: Target) -> List<Int>? {
+  thinned = try eye_of(shifts, target).thinned
+  thinned.clear.map(edge => edge.bit)
+}
+
+test "thinning keeps the sample and the worst edge, once each and in order" {
+  expect bits_kept([0, 0, 0, 0, 9, 0, 0, 0, 0, 0], 4) == [1, 3, 5, 6, 8]
+  expect bits_kept([0, 0, 9, 0, 0, 0, 0, 0, 0, 0], 4) == [1, 3, 6, 8]
+}
+
+test "of the edges that tie for the worst, thinning keeps just the one that's reported" {
+  expect bits_kept([0, 9, 9, -19], 1) == [1, 2]
+}
+
+test "violating edges are numbered with the rest, and a slip isn't kept for being one" {
+  expect bits_kept([40, 40, 0, 0, 100, 0, 40, 0, 0, 0], 4) == [3, 6, 8]
+  expect bits_kept([40, 0], 1) == []
+}
+
+test "an eye isn't thinned if no edge can be left out" {
+  expect bits_kept([0, 0, 0], each(3, 4, Int.max_value())) is none
+  expect bits_kept([], 1) is none
+  expect bits_kept([0, 0, 9], 2) is none
+  expect bits_kept([0, 40, 40, 40], 1) is none
 }
