@@ -31,7 +31,7 @@ table Ink | color: Str {
 // Passes the picture to `add` a piece at a time, so that a large one is never held in memory.
 pub fn draw<E>(measured: Eye, link: Link, add: fn([u8]) fails E) {
   add(opening(measured).xml())
-  draw_edges(measured.clear, :blue, measured.mask, add)
+  draw_edges(measured.drawn_clear(), :blue, measured.mask, add)
   add(mask_overlay(measured.mask).xml())
   draw_edges(measured.violating, :red, measured.mask, add)
   add(closing(measured, link).xml())
@@ -42,13 +42,13 @@ pub fn draw<E>(measured: Eye, link: Link, add: fn([u8]) fails E) {
 pub fn pieces(measured: Eye, link: Link) -> List<List<u8>> {
   spec mask = measured.mask
   spec first_blue = 2
-  spec after_blue = first_blue + measured.clear.size
+  spec after_blue = first_blue + measured.drawn_clear().size
   spec first_red = after_blue + 3
   spec after_red = first_red + measured.violating.size
 
-  // The blue group holds each clear edge once, and nothing else.
-  claim result[first_blue - 1] == group_opening(:blue, measured.clear.size).bytes
-  claim every at, edge in measured.clear {
+  // The blue group holds each clear edge that's to be drawn once, and nothing else.
+  claim result[first_blue - 1] == group_opening(:blue, measured.drawn_clear().size).bytes
+  claim every at, edge in measured.drawn_clear() {
     result[first_blue + at] == edge_element(edge, mask).bytes
   }
 

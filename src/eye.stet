@@ -49,21 +49,21 @@ pub fn Eye.new(
 }
 
 // Judges a link's edges by a clock that tracks them, or with no time constant, by a fixed one.
-pub fn Eye.of_link(link: Link, mask: Mask, track: TimeConstant?) -> Eye {
+pub fn Eye.of_link(link: Link, mask: Mask, track: TimeConstant?, thin: Target? = none) -> Eye {
   // Either way it's the same signal, and only the signal can be refused.
   claim fails == (link.edges() fails)
   claim if succeeds and link.edges() returns edges {
     match track {
-      none => result == Eye(mask, edges)
+      none => result == Eye(mask, edges, thin: thin)
       some(n) => if tracking.track(edges, link, mask, n) returns (tracked, tracked_by) {
-        result == Eye(mask, tracked, tracked_by)
+        result == Eye(mask, tracked, tracked_by, thin)
       }
     }
   }
 
-  time_constant = track else return Eye(mask, link.edges())
+  time_constant = track else return Eye(mask, link.edges(), thin: thin)
   (tracked, tracked_by) = tracking.track(link.edges(), link, mask, time_constant)
-  Eye(mask, tracked, tracked_by)
+  Eye(mask, tracked, tracked_by, thin)
 }
 
 // How many edges slipped each way, and the lowest bit among them.

@@ -4,6 +4,7 @@ import io
 import ./drawing
 import ./eye { Eye }
 import ./signal { BitCount, Link, Period }
+import ./thinning { Target }
 import ./timing { Length, Mask, UnitInterval }
 import ./tracking { TimeConstant }
 
@@ -19,6 +20,7 @@ data Options {
   wander_period: Period = 200,  // about how far apart the wander's peaks are
   seed: u64 = 0,                // chooses the bits, the jitter and the wander
   track: TimeConstant?,         // let the clock follow the wander, with a time constant of N edges
+  thin: Target?,                // draw only a sample of N edges, the worst edge and every red one
 }
 
 Options is cli.Cli {
@@ -29,7 +31,8 @@ Options is cli.Cli {
   jitter as "--jitter FS",
   wander as "--wander FS",
   wander_period as "--wander-period BITS",
-  track as "--track N"
+  track as "--track N",
+  thin as "--thin N"
 }
 
 fn Options.link(self) -> Link {
@@ -57,7 +60,8 @@ fn main() -> u8 {
   // What's drawn follows from the options alone: all of their link's edges, against their mask.
   claim before drawing.draw(drawn, drawn_link, _) {
     any cli.read<Options>(_, _, _, _, _) returned given {
-      drawn_link == given.link() and drawn == Eye.of_link(given.link(), given.mask(), given.track)
+      drawn_link == given.link()
+        and drawn == Eye.of_link(given.link(), given.mask(), given.track, given.thin)
     }
   }
 
@@ -79,7 +83,8 @@ fn main() -> u8 {
 
   options = cli.read<Options>("eye") catch e { return cli.report(with_bit_limit(e)) }
   link = options.link()
-  measured = Eye.of_link(link, options.mask(), options.track) catch signal.MovedTooFar {} {
+  mask = options.mask()
+  measured = Eye.of_link(link, mask, options.track, options.thin) catch signal.MovedTooFar {} {
     return io.report(2, "eye: --jitter and --wander moved an edge by more than 2^63 fs")
   }
 

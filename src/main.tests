@@ -313,6 +313,101 @@ test "with tracking, the picture gives N, and says which clock its positions are
   })
 }
 
+const ten_gigabits = "--ui 100000 --setup 25000 --hold 20000"
+
+fn edges_in(svg: Str) -> Int { svg.count("<path d=") }
+
+test "thinning a million bits gives their whole report, and a small picture" with scenarios {
+  set_time_limit(120s)
+  with_tool(() => {
+    noise = "--jitter 2000 --wander 10000 --seed 1"
+    expect report("{ten_gigabits} --bits 1000000 {noise} --thin 2000") == [
+      "Violations: 0 of 500822 edges",
+      "Worst margin: 7459 fs, clear of the mask (bit 505551, folded to 17541 fs)",
+    ]
+
+    svg = read_file("eye.svg") else panic("the picture wasn't saved")
+    expect edges_in(svg) == 2001
+    expect svg.size < 200_000
+  })
+}
+
+fn second_plot(svg: Str) -> Str {
+  svg.cut_text(`<g id="shift-plot"`).1 else panic("there's no second plot")
+}
+
+test "with tracking, thinning leaves the report and the second plot whole" with scenarios {
+  with_tool(() => {
+    noise = "--jitter 3000 --wander 30000 --wander-period 5000 --seed 1"
+    arguments = "{ten_gigabits} --bits 50000 {noise} --track 133"
+    expect report("{arguments} --thin 1000") == [
+      "Violations: 0 of 24943 edges",
+      "Worst margin: 6253 fs, clear of the mask (bit 25212, folded to 18747 fs)",
+      "Tracking: offset -27882 to 26760 fs, leaving shifts of -18339 to 18747 fs",
+    ]
+
+    svg = read_file("eye.svg") else panic("the picture wasn't saved")
+    expect edges_in(svg) == 1001
+    expect second_plot(svg) == second_plot(picture(arguments))
+  })
+}
+
+test "the thinnest eye has the first edge and the worst, and they aren't faint" with scenarios {
+  with_tool(() => {
+    arguments = "{ten_gigabits} --bits 60 --jitter 2000 --wander 10000 --wander-period 40 --thin 1"
+    expect report(arguments) == [
+      "Violations: 0 of 27 edges",
+      "Worst margin: 13877 fs, clear of the mask (bit 14, folded to 11123 fs)",
+    ]
+
+    svg = picture(arguments)
+    expect edges_in(svg) == 2
+    expect svg.contains(`stroke="#4cc2ff" stroke-opacity="1.00"`)
+  })
+}
+
+test "a run of N edges or fewer gives the picture that it does without thinning" with scenarios {
+  with_tool(() => {
+    four = "{ten_gigabits} --bits 8 --jitter 2000"
+    expect report("{four} --thin 4") == [
+      "Violations: 0 of 4 edges",
+      "Worst margin: 22080 fs, clear of the mask (bit 4, folded to 2920 fs)",
+    ]
+    expect edges_in(picture("{four} --thin 4")) == 4
+    for target in [4, 5, Int.max_value()] {
+      expect picture("{four} --thin {target}") == picture(four)
+    }
+
+    still = "{ten_gigabits} --bits 1"
+    expect report("{still} --thin 5")
+      == ["Violations: 0 of 0 edges", "Worst margin: none, since the data never changes"]
+    expect edges_in(picture("{still} --thin 5")) == 0
+    expect picture("{still} --thin 5") == picture(still)
+  })
+}
+
+test "thinning leaves out no red edge, even if all of them are red" with scenarios {
+  with_tool(() => {
+    all_red = "--ui 100 --setup 50 --hold 10 --bits 20"
+    expect picture("{all_red} --thin 1") == picture(all_red)
+  })
+}
+
+test "the number to thin to is a whole number, at least 1, and is in the help" with scenarios {
+  with_tool(() => {
+    for number in [0, -1] {
+      expect refusal("{ten_gigabits} --thin {number}")
+        == "eye: --thin: has to be at least 1 (see --help)"
+    }
+
+    for word in ["2.5", "few", "1e3", ""] {
+      expect refusal("{ten_gigabits} --thin {word}").contains("--thin")
+    }
+
+    expect run_command("--help").stdout.contains("--thin N")
+  })
+}
+
 test "there's no report if the picture can't be saved" with scenarios {
   with_tool(() => {
     expect run_command("-o missing/eye.svg {noisy}") == CommandResult {
