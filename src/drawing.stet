@@ -5,6 +5,7 @@ import markup
 import ./axis { Axis }
 import ./eye { Eye }
 import ./signal { Edge, Link }
+import ./thinning { Thinned }
 import ./timing { Mask }
 import ./tracking { Column, Range, Tracking }
 
@@ -78,8 +79,12 @@ fn plot_top(measured: Eye) -> Int {
   if measured.tracking is none { 120 } else { 144 }
 }
 
+// The Showing line needs one more row, unless it can use the gap above the second plot.
 fn picture_height(measured: Eye) -> Int {
-  if measured.tracking is none { return 660 }
+  if measured.tracking is none {
+    return if measured.thinned is none { 660 } else { 678 }
+  }
+
   plot_top(measured) + shift_plot_top + shift_plot_height + 66
 }
 
@@ -130,7 +135,7 @@ fn closing(measured: Eye, link: Link) -> Html {
   """
     </svg>
     <g transform="translate({plot_left} {plot_top(measured)})">
-    {axes(measured)}{worst_ring(measured)}{caption(measured.mask, link)}{tracking_caption(measured)}{shift_plot(measured, link)}</g>
+    {axes(measured)}{worst_ring(measured)}{caption(measured.mask, link)}{tracking_caption(measured)}{thinning_caption(measured)}{shift_plot(measured, link)}</g>
     </svg>
 
     """
@@ -262,4 +267,19 @@ fn tracking_caption(measured: Eye) -> Html {
     <text y="{plot_height + 138}" font-size="12">track {time_constant} (the time constant of the clock's loop, in edges)</text>
 
     """
+}
+
+fn thinning_caption(measured: Eye) -> Html {
+  line = showing_line(measured) else return ""
+  y = plot_height + if measured.tracking is none { 138 } else { 156 }
+  """
+    <text y="{y}" font-size="12">{line}</text>
+
+    """
+}
+
+// Returns none if no edge was left out.
+fn showing_line(measured: Eye) -> Text? {
+  Thinned { target, clear } = try measured.thinned
+  "Showing {clear.size + measured.violating.size} of {measured.edge_count()} edges (thin {target})"
 }

@@ -328,6 +328,7 @@ test "thinning a million bits gives their whole report, and a small picture" wit
 
     svg = read_file("eye.svg") else panic("the picture wasn't saved")
     expect edges_in(svg) == 2001
+    expect svg.count(">Showing 2001 of 500822 edges (thin 2000)<") == 1
     expect svg.size < 200_000
   })
 }
@@ -348,6 +349,7 @@ test "with tracking, thinning leaves the report and the second plot whole" with 
 
     svg = read_file("eye.svg") else panic("the picture wasn't saved")
     expect edges_in(svg) == 1001
+    expect svg.count(">Showing 1001 of 24943 edges (thin 1000)<") == 1
     expect second_plot(svg) == second_plot(picture(arguments))
   })
 }
@@ -362,6 +364,7 @@ test "the thinnest eye has the first edge and the worst, and they aren't faint" 
 
     svg = picture(arguments)
     expect edges_in(svg) == 2
+    expect svg.count(">Showing 2 of 27 edges (thin 1)<") == 1
     expect svg.contains(`stroke="#4cc2ff" stroke-opacity="1.00"`)
   })
 }

@@ -100,6 +100,17 @@ def text_boxes(element, x=0.0, y=0.0, size=14.0):
         yield from text_boxes(child, x + right, y + down, size)
 
 
+def check_layout(root, arguments):
+    """No text overlaps or is cut off."""
+    boxes = list(text_boxes(root))
+    width, height = float(root.get("width")), float(root.get("height"))
+    for text, left, top, right, bottom in boxes:
+        assert 0 <= left and right <= width and 0 <= top and bottom <= height, f"{arguments}: {text}"
+    for a, b in itertools.combinations(boxes, 2):
+        is_apart = a[3] <= b[1] or b[3] <= a[1] or a[4] <= b[2] or b[4] <= a[2]
+        assert is_apart, f"{arguments}: {a} overlaps {b}"
+
+
 def check_tracking(arguments, time_constant):
     """Checks the picture's layout too, and returns the report."""
     tracked = f"{arguments} --track {time_constant}"
@@ -112,13 +123,7 @@ def check_tracking(arguments, time_constant):
     _, plot = picture.split(b'<g id="shift-plot"')
     assert len(plot) < 60_000, f"{tracked}: the plot takes {len(plot)} bytes"
 
-    boxes = list(text_boxes(root))
-    width, height = float(root.get("width")), float(root.get("height"))
-    for text, left, top, right, bottom in boxes:
-        assert 0 <= left and right <= width and 0 <= top and bottom <= height, f"{tracked}: {text}"
-    for a, b in itertools.combinations(boxes, 2):
-        is_apart = a[3] <= b[1] or b[3] <= a[1] or a[4] <= b[2] or b[4] <= a[2]
-        assert is_apart, f"{tracked}: {a} overlaps {b}"
+    check_layout(root, tracked)
     return report
 
 
@@ -141,3 +146,37 @@ report = check_tracking(
     1,
 )
 assert max(int(number) for number in re.findall(r"\d+", report.splitlines()[-1])) > 2**64, report
+
+
+def check_thinning(arguments, target):
+    """Checks the Showing line against the eye, and returns how many edges are red and blue."""
+    thinned = f"{arguments} --thin {target}"
+    report, picture = run(thinned)
+    assert report == run(arguments)[0], f"{thinned}: the report changed"
+
+    violations, edges = map(int, re.match(r"Violations: (\d+) of (\d+) edge", report).groups())
+    root = ElementTree.fromstring(picture)
+    check_heading(root, report)
+    check_layout(root, thinned)
+    groups = {group.get("stroke"): group for group in root.iter(SVG + "g")}
+    red, blue = len(groups[RED]), len(groups[BLUE])
+    assert red == violations, f"{thinned}: {red} red: {report}"
+
+    # It's in the row under the settings.
+    texts = list(text_boxes(root))
+    lines = [text for text, *_ in texts]
+    at = lines.index(f"Showing {red + blue} of {edges} edges (thin {target})")
+    assert lines[at - 1].startswith(("jitter ", "track ")), f"{thinned}: {lines[at - 1]}"
+    assert texts[at][1] == texts[at - 1][1] and 0 < texts[at][2] - texts[at - 1][4] < 10, thinned
+    return red, blue
+
+
+link = "--ui 100000 --setup 25000 --hold 20000"
+assert check_thinning(f"{link} --bits 1000000 --jitter 2000 --wander 10000 --seed 1", 2000) == (0, 2001)
+red, blue = check_thinning(f"{link} --bits 1000000 --jitter 4000 --wander 24000", 2000)
+assert red == 7441 and 0 < blue < 2000
+
+# With and without each of the lines that move the rest of the picture.
+for noise, tracking in itertools.product(["--jitter 2000", "--jitter 30000"], ["", "--track 8"]):
+    assert ("Slips" in run(f"{link} {noise} {tracking}")[0]) == (noise == "--jitter 30000")
+    check_thinning(f"{link} {noise} {tracking}", 100)
