@@ -555,31 +555,89 @@ test "with tracking, the report and the picture match a slow model" (
 ) with scenarios {
   unit_interval = 2 * half_interval + if is_odd { 1 } else { 2 }
   link = Link { unit_interval, bits: 80, jitter, wander, wander_period: 15, seed }
-  offsets = slow_offsets(link, slowness + 1)
+  expect_tracked_model(link, setup, hold, slowness + 1)
+}
+
+// There are about 40 edges, so this is sometimes more than enough for all of them.
+type FewEdges = Int where 1 <= it <= 50
+
+// The unit interval is long enough that there are usually clear edges to leave out.
+test "with thinning, the report and the picture match a slow model" (
+  setup: Few,
+  hold: Few,
+  jitter: Few,
+  wander: Few,
+  slowness: Few?,
+  thin: FewEdges,
+  seed: u64,
+) with scenarios {
+  link = Link { unit_interval: 31, bits: 80, jitter, wander, wander_period: 15, seed }
+  match slowness {
+    none => expect_model(link, setup, hold, link.edges(), option: "", last_line: "", thin: thin)
+    some(n) => expect_tracked_model(link, setup, hold, n + 1, thin)
+  }
+}
+
+fn expect_tracked_model(link: Link, setup: Int, hold: Int, time_constant: Int, thin: Int? = none) {
+  offsets = slow_offsets(link, time_constant)
   var tracked = link.edges()
   for at, offset in offsets { tracked[at].time -= offset }
 
-  shifts_left = tracked.map(edge => Int(edge.time) - edge.bit * unit_interval)
+  shifts_left = tracked.map(edge => Int(edge.time) - edge.bit * link.unit_interval)
   last_line =
     "Tracking: offset {slow_range(offsets)}, leaving shifts of {slow_range(shifts_left)}\n"
-  expect_model(link, setup, hold, tracked, option: " --track {slowness + 1}", last_line: last_line)
+  expect_model(link, setup, hold, tracked, " --track {time_constant}", last_line, thin)
+}
+
+// Returns the bits of the sample's edges, or of all the edges if there aren't too many.
+fn slow_sample(edges: [Edge], thin: Int?) -> List<Int> {
+  bits = edges.map(edge => edge.bit).sorted()
+  target = thin else return bits
+  if bits.size <= target { return bits }
+  List.filled_by(target, i => bits[(i * bits.size).floor_div(target)])
+}
+
+// Up to 16 edges are solid, and four times as many are half as strong.
+fn expect_faintness(opacity: F64, edge_count: Int) {
+  expected = if edge_count <= 16 { 1.0 } else { (16.0 / F64(edge_count)).sqrt() }
+  expect (opacity - expected).abs() < 0.0051
 }
 
 // Runs the tool on a link, and expects it to judge and draw the edges as if they had these times.
-fn expect_model(link: Link, setup: Int, hold: Int, edges: [Edge], option: Str, last_line: Str) {
+fn expect_model(
+  link: Link,
+  setup: Int,
+  hold: Int,
+  edges: [Edge],
+  option: Str,
+  last_line: Str,
+  thin: Int? = none,
+) {
   Link { unit_interval, bits, jitter, wander, wander_period, seed } = link
-  var red = List<List<Curve>>(), blue = List<List<Curve>>()
-  var least = Int.max_value(), worst = "", ring = 0
+  var red = List<List<Curve>>(), clear = Map<Int, List<Curve>>()
+  var least = Int.max_value(), worst = "", worst_bit = 0, ring = 0
   for edge in edges {
     margin = slow_margin(Int(edge.time), unit_interval, setup, hold)
     position = slow_fold(Int(edge.time), unit_interval)
     curves = slow_curves(position, edge.is_rising, unit_interval)
-    if margin <= 0 { red.push(curves) } else { blue.push(curves) }
+    if margin <= 0 { red.push(curves) } else { clear[edge.bit] = curves }
     if margin < least {
       least = margin
+      worst_bit = edge.bit
       ring = position
       side = if margin < 0 { "inside" } else if margin == 0 { "exactly on" } else { "clear of" }
       worst = "{margin} fs, {side} the mask (bit {edge.bit}, folded to {position} fs)"
+    }
+  }
+
+  wanted = slow_sample(edges, thin) + [worst_bit]
+  blue = clear.keys().filter(bit => wanted.has(bit)).map(bit => copy clear[bit])
+  var options = "{option}", showing = List<Text>()
+  if thin is some(target) {
+    options += " --thin {target}"
+    shown = red.size + blue.size
+    if shown < edges.size {
+      showing.push("Showing {shown} of {edges.size} edges (thin {target})")
     }
   }
 
@@ -587,8 +645,8 @@ fn expect_model(link: Link, setup: Int, hold: Int, edges: [Edge], option: Str, l
   with_tool(() => {
     mask = "--ui {unit_interval} --setup {setup} --hold {hold}"
     noise = "--jitter {jitter} --wander {wander} --wander-period {wander_period} --seed {seed}"
-    expect run_command("-o eye.svg --bits {bits} {mask} {noise}{option}") == CommandResult {
-      stdout: "Violations: {red.size} of {red.size + blue.size} edges\nWorst margin: {worst}\n"
+    expect run_command("-o eye.svg --bits {bits} {mask} {noise}{options}") == CommandResult {
+      stdout: "Violations: {red.size} of {edges.size} edges\nWorst margin: {worst}\n"
         + slips
         + last_line,
     }
@@ -597,6 +655,9 @@ fn expect_model(link: Link, setup: Int, hold: Int, edges: [Edge], option: Str, l
     drawn = read_back.picture(svg, unit_interval)
     expect drawn.red == red
     expect drawn.blue == blue
+    expect drawn.showing_lines == showing
+    expect_faintness(drawn.opacities[0], blue.size)
+    expect_faintness(drawn.opacities[1], red.size)
     expect drawn.rings == [ring]
     expect drawn.slip_lines == slips.lines().map(line => "{line}")
     expect_mask(drawn, unit_interval, setup, hold)

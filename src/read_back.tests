@@ -11,14 +11,19 @@ pub data Picture {
   clock_lines: List<Int> = [],
   rings: List<Int> = [],
   slip_lines: List<Text> = [],
+  showing_lines: List<Text> = [],
+  opacities: List<F64> = [],  // blue's, and then red's
 }
 
 pub fn picture(svg: Str, unit_interval: Int) -> Picture {
   var found = Picture {}, stroke: Str = ""
   for line in svg.cut_text(shift_plot_opening).0.lines() {
     match line.cut(' ').0 {
-      "<g" => stroke = if line.contains("stroke=") { attribute(line, "stroke") } else { "" }
-      "</g>" => stroke = ""
+      "<g" if line.contains("stroke=") => {
+        stroke = attribute(line, "stroke")
+        found.opacities.push(number(attribute(line, "stroke-opacity")))
+      }
+      "<g" | "</g>" => stroke = ""
       "<path" => match stroke {
         "#ff3b3b" => found.red.push(curves(line, unit_interval))
         "#4cc2ff" => found.blue.push(curves(line, unit_interval))
@@ -34,6 +39,7 @@ pub fn picture(svg: Str, unit_interval: Int) -> Picture {
         found.rings.push(position(number(attribute(line, "cx")), unit_interval))
       }
       "<text" if line.contains("Slips") => found.slip_lines.push(content(line))
+      "<text" if line.contains("Showing") => found.showing_lines.push(content(line))
       else => {}
     }
   }
