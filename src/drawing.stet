@@ -42,16 +42,15 @@ pub fn draw<E>(measured: Eye, link: Link, add: fn([u8]) fails E) {
 // which can't describe what it gives to a callback.
 pub fn pieces(measured: Eye, link: Link) -> List<List<u8>> {
   spec mask = measured.mask
+  spec blue = measured.drawn_clear()
   spec first_blue = 2
-  spec after_blue = first_blue + measured.drawn_clear().size
+  spec after_blue = first_blue + blue.size
   spec first_red = after_blue + 3
   spec after_red = first_red + measured.violating.size
 
   // The blue group holds each clear edge that's to be drawn once, and nothing else.
-  claim result[first_blue - 1] == group_opening(:blue, measured.drawn_clear().size).bytes
-  claim every at, edge in measured.drawn_clear() {
-    result[first_blue + at] == edge_element(edge, mask).bytes
-  }
+  claim result[first_blue - 1] == group_opening(:blue, blue.size).bytes
+  claim every at, edge in blue { result[first_blue + at] == edge_element(edge, mask).bytes }
 
   claim result[after_blue] == group_closing.bytes
 
@@ -71,6 +70,7 @@ pub fn pieces(measured: Eye, link: Link) -> List<List<u8>> {
 
   var passed = List<List<u8>>()
   draw(measured, link, piece => passed.push(copy piece))
+  prove passed.size == after_red + 2
   passed
 }
 
@@ -280,6 +280,14 @@ fn thinning_caption(measured: Eye) -> Html {
 
 // Returns none if no edge was left out.
 fn showing_line(measured: Eye) -> Text? {
+  // These are the sizes of the blue and the red group.
+  spec drawn = measured.drawn_clear().size + measured.violating.size
+  spec total = measured.clear.size + measured.violating.size
+  claim (result is none) == (drawn == total)
+  claim if measured.thinned is some(Thinned { target, .. }) {
+    result is some(line) and line == "Showing {drawn} of {total} edges (thin {target})"
+  }
+
   Thinned { target, clear } = try measured.thinned
   "Showing {clear.size + measured.violating.size} of {measured.edge_count()} edges (thin {target})"
 }

@@ -1,7 +1,7 @@
 // Sorts a signal's edges into those that violate the mask and those that are clear of it, and
 // counts those that have slipped.
 import ./signal { Edge, Link }
-import ./thinning { Target, Thinned }
+import ./thinning { Target, Thinned, sample_number }
 import ./timing { Cycle, Mask }
 import ./tracking { TimeConstant, Tracking }
 
@@ -16,6 +16,10 @@ pub type Eye {
 }
   claim every edge in @clear { not @mask.is_violated_at(edge.time) }
   claim every edge in @violating { @mask.is_violated_at(edge.time) }
+  claim if @thinned is some(thinned) {
+    thinned.clear.size < @clear.size
+      and every edge in thinned.clear { not @mask.is_violated_at(edge.time) }
+  }
 
 pub fn Eye.new(
   mask: Mask,
@@ -30,6 +34,23 @@ pub fn Eye.new(
 
   // No edge is lost or counted twice.
   claim result.edge_count() == edges.size
+
+  // The sample is drawn, and no clear edge is but those and the worst.
+  claim if thin is some(target) and target < edges.size {
+    (every i in 0..target { result.draws(edges[sample_number(i, edges.size, target)]) })
+      and every edge in result.drawn_clear() {
+        edge == result.worst()
+          or any i in 0..target { edge == edges[sample_number(i, edges.size, target)] }
+      }
+  } else {
+    result.thinned is none
+  }
+
+  // The worst edge is drawn, and no edge is drawn more often than it was given.
+  claim if result.worst() is some(worst) { result.draws(worst) }
+  claim every bit: Int {
+    result.times_drawn(bit) <= edges.count(edge => edge.bit == bit)
+  }
 
   var measured = Eye {
     mask,
@@ -109,6 +130,47 @@ pub fn Eye.edge_count(self) -> Int { @clear.size + @violating.size }
 
 pub fn Eye.drawn_clear(self) -> [Edge] {
   if @thinned is some(thinned) { thinned.clear } else { @clear }
+}
+
+spec fn Eye.draws(self, edge: Edge) -> Bool { @drawn_clear().has(edge) or @violating.has(edge) }
+
+spec fn Eye.times_drawn(self, bit: Int) -> Int {
+  @drawn_clear().count(edge => edge.bit == bit) + @violating.count(edge => edge.bit == bit)
+}
+
+pub proof fn no_edge_is_drawn_twice(link: Link, mask: Mask, track: TimeConstant?, thin: Target?) {
+  claim if Eye.of_link(link, mask, track, thin) returns measured {
+    every bit: Int { measured.times_drawn(bit) <= 1 }
+  }
+
+  if link.edges() returns edges {
+    each_bit_has_one_edge(edges)
+    if track is some(n) and tracking.track(edges, link, mask, n) returns (tracked, _) {
+      each_bit_has_one_edge(tracked)
+    }
+  }
+}
+
+proof fn each_bit_has_one_edge(edges: [Edge]) {
+  require every at in 1..edges.size { edges[at - 1].bit < edges[at].bit }
+
+  claim every bit: Int { edges.count(edge => edge.bit == bit) <= 1 }
+  claim every edge in edges { edge.bit <= edges[edges.size - 1].bit }
+
+  if edges.size > 0 { each_bit_has_one_edge(edges[..edges.size - 1]) }
+}
+
+pub proof fn thinning_leaves_the_report_alone(
+  link: Link,
+  mask: Mask,
+  track: TimeConstant?,
+  thin: Target,
+) {
+  claim (Eye.of_link(link, mask, track, thin) fails) == (Eye.of_link(link, mask, track) fails)
+  claim if Eye.of_link(link, mask, track, thin) returns thinned
+      and Eye.of_link(link, mask, track) returns whole {
+    thinned.summary() == whole.summary()
+  }
 }
 
 // Returns the edge with the least margin, or the one with the lowest bit if there's a tie.

@@ -13,8 +13,37 @@ pub data Thinned { target: Target, clear: List<Edge> }
 pub fn clear_edges_to_draw(edges: [Edge], mask: Mask, worst: Edge?, target: Target) -> List<Edge> {
   require target < edges.size
 
+  claim every number, edge in edges {
+    if is_in_sample(number, edges.size, target) or edge == worst {
+      mask.is_violated_at(edge.time) or result.has(edge)
+    }
+  }
+
+  claim every edge in result { not mask.is_violated_at(edge.time) }
+  claim every edge in result {
+    edge == worst or any number in 0..edges.size {
+      is_in_sample(number, edges.size, target) and edges[number] == edge
+    }
+  }
+
+  // No edge is repeated.
+  spec clear = edges.filter(edge => not mask.is_violated_at(edge.time))
+  claim every bit: Int {
+    result.count(edge => edge.bit == bit) <= clear.count(edge => edge.bit == bit)
+  }
+
+  // A result that's as long as the clear edges is all of them.
+  claim result.size < clear.size or result == clear
+
   var kept = List<Edge>()
   for number, edge in edges {
+    spec clear_so_far = edges[..number].filter(each => not mask.is_violated_at(each.time))
+
+    invariant kept.size < clear_so_far.size or kept == clear_so_far
+    invariant every bit: Int {
+      kept.count(each => each.bit == bit) <= clear_so_far.count(each => each.bit == bit)
+    }
+
     is_wanted = is_sampled(number, edges.size, target) or edge == worst
     if is_wanted and not mask.is_violated_at(edge.time) { kept.push(edge) }
   }
@@ -27,11 +56,15 @@ pub spec fn sample_number(i: Int, edge_count: Int, target: Target) -> Int {
   i * edge_count / target
 }
 
+pub spec fn is_in_sample(number: Int, edge_count: Int, target: Target) -> Bool {
+  any i in 0..target { number == sample_number(i, edge_count, target) }
+}
+
 // Whether the edge with this number is in the sample, which is spread evenly over the run.
 fn is_sampled(number: Int, edge_count: Int, target: Target) -> Bool {
   require 0 <= number < edge_count, target < edge_count
 
-  claim result == any i in 0..target { number == sample_number(i, edge_count, target) }
+  claim result == is_in_sample(number, edge_count, target)
 
   // This is the first place in the sample whose edge isn't before this one.
   place = (number * target).ceil_div(edge_count)
