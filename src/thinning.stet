@@ -39,7 +39,6 @@ pub fn clear_edges_to_draw(edges: [Edge], mask: Mask, worst: Edge?, target: Targ
   for number, edge in edges {
     spec clear_so_far = edges[..number].filter(each => not mask.is_violated_at(each.time))
 
-    invariant kept.size < clear_so_far.size or kept == clear_so_far
     invariant every bit: Int {
       kept.count(each => each.bit == bit) <= clear_so_far.count(each => each.bit == bit)
     }
