@@ -35,7 +35,7 @@ pub fn Eye.new(
   // No edge is lost or counted twice.
   claim result.edge_count() == edges.size
 
-  // The sample is drawn, and no clear edge is but those and the worst.
+  // If there are too many edges, the sample is drawn, and the only other clear one is the worst.
   claim if thin is some(target) and target < edges.size {
     (every i in 0..target { result.draws(edges[sample_number(i, edges.size, target)]) })
       and every edge in result.drawn_clear() {
@@ -43,8 +43,10 @@ pub fn Eye.new(
           or any i in 0..target { edge == edges[sample_number(i, edges.size, target)] }
       }
   } else {
-    result.thinned is none
+    result.thinned is none and result.drawn_clear() == result.clear
   }
+
+  claim if result.thinned is some(thinned) { thinned.target == thin }
 
   // The worst edge is drawn, and no edge is drawn more often than it was given.
   claim if result.worst() is some(worst) { result.draws(worst) }
