@@ -18,3 +18,11 @@ report=$(run --jitter 5 --wander 90 --wander-period 20000 --track 133)
 [ "$report" = "Violations: 0 of 49996210 edges
 Worst margin: 9 fs, clear of the mask (bit 51574230, folded to 69 fs)
 Tracking: offset -90 to 90 fs, leaving shifts of -31 to 30 fs" ]
+
+folder=$(mktemp -d)
+trap 'rm -r "$folder"' EXIT
+thinned=$("$PROGRAM" -o "$folder/eye.svg" --ui 100 --setup 10 --hold 10 --bits 100000000 \
+  --jitter 5 --wander 90 --wander-period 20000 --track 133 --thin 2000)
+[ "$thinned" = "$report" ]
+grep -q '>Showing 2001 of 49996210 edges (thin 2000)<' "$folder/eye.svg"
+[ "$(grep -c '^<path d=' "$folder/eye.svg")" = 2001 ]
