@@ -250,6 +250,16 @@ pub proof fn clean_report_is_safe(mask: Mask, edges: [Edge], tracked_by: Trackin
         and edge.time < mask.clock_time(Cycle { number: edge.bit }) - mask.setup
     }
   }
+
+  // These keep the search short: such a report means that no edge violates the mask or has slipped.
+  if Eye(mask, edges, tracked_by) returns measured
+      and measured.summary() returns report
+      and report.size == (if tracked_by is none { 2 } else { 3 })
+      and report[0].starts_with("Violations: 0 of ") {
+    prove measured.violating.size == 0
+    prove every edge in edges { not mask.is_violated_at(edge.time) }
+    prove every edge in edges { not has_slipped(mask, edge) }
+  }
 }
 
 fn Eye.margin_line(self) -> Text {
