@@ -22,6 +22,7 @@ Build it with `stet release -o out/eye`. This is a 10 Gb/s link, with times in f
 | `--wander-period` | About how many bits pass between the wander's peaks | 200 |
 | `--seed` | Chooses the bits, the jitter and the wander | 0 |
 | `--track` | Lets the clock follow the wander. It's the loop's time constant, in edges | a fixed clock |
+| `--thin` | The number of edges to aim for in the eye, for a smaller picture | every edge |
 
 An edge's margin is its distance from the mask. It's negative inside the mask, and zero on the
 boundary, which counts as a violation. The exit code is 0 whether or not there are violations or
@@ -38,7 +39,24 @@ n. If any has, the report has a third line, which the picture shows on a violet 
 A million bits take about half a second and 35 MB of memory, and make a 34 MB picture. All three
 grow in proportion to the bits, so the most that are accepted, 100000000, need about 2.4 GB of
 memory. A browser is much slower: it may take ten seconds to show 100,000 bits, and minutes to show
-a million. For the report alone, use `--out /dev/null`.
+a million. For the report alone, use `--out /dev/null`. For a picture that opens at once, use
+`--thin`. This one takes 164 kB:
+
+    $ out/eye --ui 100000 --setup 25000 --hold 20000 --bits 1000000 \
+        --jitter 2000 --wander 10000 --seed 1 --thin 2000 --out eye.svg
+    Violations: 0 of 500822 edges
+    Worst margin: 7459 fs, clear of the mask (bit 505551, folded to 17541 fs)
+
+If a run has more than N edges, `--thin N` draws a *sample* of N that are evenly spaced, the worst
+edge and every red edge. The report and the second plot of `--track` still cover them all. If any
+edge was left out, the picture says so under the settings:
+
+    Showing 2001 of 500822 edges (thin 2000)
+
+Red edges are never left out, so that the printed count is still the number that you see. A run with
+very many violations therefore stays large, and looks redder than it is. Edges rise and fall in
+turn, so if the run's edges are an even multiple of N, the whole sample goes the same way, and
+another N mends that. Thinning takes about 25 more bytes of memory for each blue edge it keeps.
 
 ## A clock that tracks the wander
 A real receiver recovers its clock from the data, so it follows slow wander and fails on fast
@@ -77,9 +95,15 @@ the rules for folds, violations, slips, colors and margins are proved of the tra
   picture shows this line is only tested.
 - If the report shows no violation and no slip, every edge is between its own two clock edges, and
   outside both of their windows.
-- Every violating edge is drawn once in the red group, every clear edge once in the blue group, and
-  nothing else is in either. The printed count is the number of edges in the red group. The proof
-  stops at which pieces the picture is made of, so the SVG text of each piece is only tested.
+- Every violating edge is drawn once in the red group, with or without `--thin`. Unless the run has
+  more edges than `--thin` asks for, every clear edge is drawn once in the blue group. Nothing else
+  is in either. The printed count is the number of edges in the red group. The proof stops at which
+  pieces the picture is made of, so the SVG text of each piece is only tested.
+- If the run has more, every edge of the sample is drawn, as is the worst edge, and no other clear
+  edge is. No edge is drawn twice.
+- `--thin` changes neither the report nor whether the signal is refused.
+- There's a Showing line exactly when an edge was left out. Its numbers are the edges in the two
+  groups, the run's edges and N. That the picture shows this line is only tested.
 - An edge's margin is its distance from the nearest window, or minus its depth in the one that it's
   deepest in. The printed margin is the worst edge's, no edge has less, and the lowest bit wins a
   tie. The rest of that line (inside or clear, the bit and the position) is only tested, as is the
@@ -114,6 +138,10 @@ the rules for folds, violations, slips, colors and margins are proved of the tra
 - With tracking, the slow model also checks the second plot's marks, ticks and zero line. A script
   checks its size, and that no text overlaps or is cut off, by estimating the text's width in a wide
   font. Runs whose offset passes 2^63 fs still finish.
+- With `--thin`, the slow model checks which edges are drawn, their faintness and the Showing line.
+  The script counts them, and checks that the line is under the settings, overlaps nothing and isn't
+  cut off. The second plot is the same as without it, and so is the whole picture if no edge is left
+  out.
 - Each option reaches its setting, valid ones are accepted, and bad ones are refused.
   `PROGRAM=out/eye sh slow/most_bits.sh` runs the most bits, which the other tests don't.
 - A saved seed keeps its picture from one build to the next. Tests hold some known edges and

@@ -222,7 +222,7 @@ test "the same inputs and seed give the same picture" (seed: u64) with scenarios
   })
 }
 
-// Users save seeds, so the pictures in the next four tests should only ever change on purpose. If
+// Users save seeds, so the pictures in the next five tests should only ever change on purpose. If
 // the signal in signal.tests is still the same, then only the drawing has changed.
 const known_picture: Str = embed "golden/noisy.svg"
 const readme: Str = embed "../README.md"
@@ -247,9 +247,22 @@ test "README.md's example gives its report, and the picture that it always has" 
   })
 }
 
+test "README.md's long run is thinned, and gives the picture that it always has" with scenarios {
+  set_time_limit(120s)
+  [_, _, thinned, _] = readme.split_text("$ out/eye ").list() else panic("it has three examples")
+  [command, more_options, count, margin, ..] = thinned.lines() else panic("it has four lines")
+  with_tool(() => {
+    expect run_command("{command.trim_suffix(`\`)}{more_options.trim()}")
+      == CommandResult { stdout: "{count.trim()}\n{margin.trim()}\n" }
+    expect fingerprint(read_file("eye.svg") else panic("the picture wasn't saved"))
+      == "afac4f8c3c5e93ec19a6294e554cf631563a810713034bd911b9f698f90eb4ba"
+  })
+}
+
 test "README.md's link passes with tracking, and gives the picture that it always has"
     with scenarios {
-  [_, fixed, tracked] = readme.split_text("$ out/eye ").list() else panic("there are two examples")
+  [_, fixed, _, tracked] =
+    readme.split_text("$ out/eye ").list() else panic("it has three examples")
   [command, more_options, count, margin, ranges, ..] =
     tracked.lines() else panic("it has five lines")
   expect fixed.starts_with("{command}\n{more_options.replace(" --track 8", "")}\n")
