@@ -83,52 +83,61 @@ offset bit by bit, where you can watch the clock follow, lag or let go. Edges th
 show as their whole range. The plot adds under 60 kB, and tracking takes no more memory.
 
 ## What's proved
-Each proof covers the runs that finish, and none says that there's enough memory. They take the
-settings as given, since it's only tested that each option reaches the right one. With `--track`,
-the rules for folds, violations, slips, colors and margins are proved of the tracked times.
+Three limits apply to every rule below:
+
+- The proofs work out what to draw, and stop there. That the saved SVG shows it, in the right place
+  and color, is only tested.
+- They start from the settings. That each option reaches the right setting is only tested.
+- They cover the runs that finish. None says that a valid run is accepted, or has enough memory.
+
+**The report.** With `--track`, these rules hold of the edges' tracked times.
 
 - A folded position is from zero up to, but not including, the unit interval, and differs from the
   edge's time by a whole number of unit intervals.
 - An edge is a violation exactly when it's in some clock edge's window, boundaries included.
-- The report has a Slips line exactly when an edge has moved past one of its own two clock edges.
-  It counts exactly those edges, as early or late, and gives the lowest bit among them. That the
-  picture shows this line is only tested.
-- If the report shows no violation and no slip, every edge is between its own two clock edges, and
-  outside both of their windows.
-- Every violating edge is drawn once in the red group, with or without `--thin`. Unless the run has
-  more edges than `--thin` asks for, every clear edge is drawn once in the blue group. Nothing else
-  is in either. The printed count is the number of edges in the red group. The proof stops at which
-  pieces the picture is made of, so the SVG text of each piece is only tested.
-- If the run has more, every edge of the sample is drawn, as is the worst edge, and no other clear
-  edge is. No edge is drawn twice.
+- An edge's margin is its distance from the nearest window. Inside a window it's minus the edge's
+  depth, and where windows overlap, the greatest depth counts.
+- The printed margin is the least of any edge. If edges tie, the worst is the one with the lowest
+  bit. The rest of that line (inside or clear, the bit and the position) is only tested.
+- There's a Slips line exactly when an edge has slipped. It counts the early and the late slips, and
+  gives the lowest bit among them.
+- If the report shows no violation and no slip, every edge comes after the previous bit's hold
+  window ends, and before its own bit's setup window begins.
+- The report describes the eye that was drawn, and is printed only once the picture is saved.
+
+**The eye**
+
+- The red edges are exactly the violations, with or without `--thin`, and the printed count is their
+  number. No edge is drawn twice.
+- Every other edge is drawn in blue, unless the run has more edges than `--thin` asks for. Then the
+  sample and the worst edge are drawn, and no other blue edge is.
 - `--thin` changes neither the report nor whether the signal is refused.
-- There's a Showing line exactly when an edge was left out. Its numbers are the edges in the two
-  groups, the run's edges and N. That the picture shows this line is only tested.
-- An edge's margin is its distance from the nearest window, or minus its depth in the one that it's
-  deepest in. The printed margin is the worst edge's, no edge has less, and the lowest bit wins a
-  tie. The rest of that line (inside or clear, the bit and the position) is only tested, as is the
-  ring.
-- The stretches of the unit interval that are chosen for the mask hold exactly the positions that
-  violate it. Drawing them there is only tested.
-- Wander never moves an edge further than you asked from where it would be without wander, at any
-  strength, period and jitter. That holds because the code limits it to that range. That it stays
-  inside by itself, and isn't cut off, is only tested.
+- There's a Showing line exactly when an edge was left out. It gives the number of edges drawn, the
+  number in the run, and N.
+- The mask covers exactly the positions where an edge would be a violation.
+- The picture depends on the options alone, so one build always draws the same one for them.
+
+**The signal**
+
+- Wander never moves an edge further than you asked, at any strength, period and jitter. That holds
+  because the code caps it. That the cap doesn't flatten its peaks is only tested.
 - A bit has at most one edge, and bit 0 has none. Which bits have one depends only on the seed and
-  the number of bits. From bit to bit the edges rise and fall in turn, though heavy jitter or wander
-  can swap their order in time.
-- Tracking judges the same signal, and changes only each edge's time, by the clock's offset. That's
-  the start plus the sum of the earlier edges' errors over N, rounded toward zero, so an edge moves
-  the clock only after it has been judged. That the start is the first edge's shift with no jitter
-  is only tested.
-- An edge moves the clock only the way that its error points, by at most that error's size over N,
-  rounded up.
-- The Tracking line's ranges hold every edge's values, and each end is some edge's. With no edges,
-  all four numbers are 0.
-- Each edge's shift and offset are in the ranges that are kept for its pixel of the second plot,
-  and the scale that's chosen holds those ranges and zero. Drawing them there is only tested, as is
-  that they're no wider than they need be.
-- What's drawn is worked out from the options alone, so one build draws the same picture for the
-  same options. The report is of that picture, and is printed only once it's saved.
+  the number of bits.
+- From bit to bit the edges rise and fall in turn, though heavy jitter or wander can swap their
+  order in time.
+
+**Tracking**
+
+- Tracking judges the same signal, and only subtracts the clock's offset from each edge's time.
+- That offset is the clock's start, plus 1/N of the sum of the earlier edges' errors, rounded toward
+  zero. So an edge moves the clock only after it has been judged. That the clock starts at the first
+  edge's shift without its jitter is only tested.
+- An edge moves the clock only the way that its error points, by at most 1/N of that error, rounded
+  up.
+- Each range in the Tracking line runs from the least value of any edge to the greatest. With no
+  edges, all four numbers are 0.
+- The second plot leaves out no edge: each pixel's ranges cover the shifts and offsets of its edges,
+  and the scale fits those ranges and zero. That they're no wider than they need be is only tested.
 
 ## What's only tested
 - The text of the report and of the SVG. Tests read both back and compare them with a slow model:
