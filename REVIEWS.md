@@ -32,3 +32,36 @@ Each follows the rules as they're written. The first two use
 3. **A run that's killed while it saves leaves a large hidden file.** With `--bits 30000000`, it left
    216 MB beside the old picture, until the next save under that name. NOTES.md says so, but
    README.md doesn't.
+
+## 2027-01-07, of ebe0f9a
+No bug found. This review looked where the one above didn't, whose three points still stand.
+
+### Tried
+- README.md's release build against the plain build, in 700 runs with another locale and time zone.
+  The reports and pictures were the same, byte for byte.
+- Every piece of text in those 700 pictures, as Chromium measures it in a narrow and a wide font.
+  None overlapped, and only point 2 below was cut off. I also looked at four pictures.
+- The second plot in 1,500 runs, read against its own axis labels. Its offsets matched the Tracking
+  line, every mark was on the scale, `--thin` left it alone, and it took 44 kB at most.
+- 413 seeds, with neighbors and powers of two. None shared a stretch of wander, and neighbors' jitter
+  was unrelated. The wander didn't repeat in 4,000,000 bits, or jump in 100000000.
+- The loop's bandwidth. `--track 133` leaves 93%, 54% and 6% of a wander whose period is 200, 1667
+  and 20000 bits, which fits README.md's formula.
+- Closed or full standard output, `-o /dev/stdout` onto a log, file modes, hard links, 255-byte
+  names, and numbers with signs, units or separators. During a save, I moved its folder, removed its
+  hidden file, and ran a second save while it was paused. No picture was left in part.
+- 100000000 bits with none, half and all of the edges red: 27 to 37 s and 2.5 GB, or 3.7 GB with
+  `--thin 49000000`.
+
+### For the owner to decide
+1. **With fast wander, a tracking clock's start can fail a link that passes once it has settled.**
+   `-o eye.svg --ui 100000 --setup 25000 --hold 20000 --bits 100000 --wander 20000 --wander-period 20
+   --seed 18` has no violation. With `--track 133` it has 20, and a worst margin of -9279 fs at bit
+   27. All 20 are in the first 1000 bits. Of seeds 0 to 99, 31 fail this way, and none fails after
+   bit 1000. The clock starts at the first edge's wander, as NOTES.md says, but a loop this slow
+   would really be near the wander's mean. So the worst margin measures the start, however long the
+   run, and neither the report nor README.md warns of it. Avoiding it would mean changing the rule
+   for the start, or not judging the first edges.
+2. **With `--ui 1` and a fixed clock, a wide font cuts off the mask's label.** In DejaVu Sans,
+   "setup" loses 7 pixels. A comment in the code says that it's left so that saved pictures don't
+   change. No real link has that unit interval.
