@@ -104,6 +104,34 @@ test "a tracking clock follows slow wander, and starts locked to it" with scenar
   })
 }
 
+test "a slow clock's start doesn't fail a good link with fast wander" with scenarios {
+  with_tool(() => {
+    noise = "--wander 20000 --wander-period 20 --seed 18"
+    expect report("{ten_gigabits} --bits 100000 {noise} --track 133") == [
+      "Violations: 0 of 50139 edges",
+      "Worst margin: 2862 fs, clear of the mask (bit 34262, folded to 22138 fs)",
+      "Tracking: offset -5211 to 4942 fs, leaving shifts of -22361 to 22138 fs",
+    ]
+  })
+}
+
+test "a tracking clock starts from the first N edges, or from all if there are fewer"
+    with scenarios {
+  with_tool(() => {
+    link = "--ui 100 --setup 10 --hold 10 --bits 20 --jitter 5 --wander 30 --wander-period 10"
+    expect report("{link} --seed 3 --track 3") == [
+      "Violations: 0 of 8 edges",
+      "Worst margin: 23 fs, clear of the mask (bit 18, folded to 17 fs)",
+      "Tracking: offset -1 to 11 fs, leaving shifts of -16 to 17 fs",
+    ]
+    expect report("{link} --seed 1 --track {Int.max_value()}") == [
+      "Violations: 0 of 5 edges",
+      "Worst margin: 16 fs, clear of the mask (bit 8, folded to 76 fs)",
+      "Tracking: offset -13 to -13 fs, leaving shifts of -24 to 12 fs",
+    ]
+  })
+}
+
 // Halfway through, the clock lets go and locks onto the neighboring bit.
 const outrun = "--ui 100000 --setup 20000 --hold 20000 --bits 4000 --jitter 3000 --wander 40000 "
   + "--wander-period 50 --seed 1 --track 8"
