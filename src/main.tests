@@ -516,8 +516,15 @@ fn slow_slip_line(link: Link, edges: [Edge]) -> Text {
 // Works out each edge's offset from the rule's words, by adding up all the earlier errors afresh.
 fn slow_offsets(link: Link, time_constant: Int) -> List<Int> {
   unit_interval = link.unit_interval
-  first = Link { ..link, jitter: 0 }.edges().first() else return []
-  start = Int(first.time) - first.bit * unit_interval
+  var total = 0, count = 0
+  for edge in Link { ..link, jitter: 0 }.edges() {
+    if count == time_constant { break }
+    total += Int(edge.time) - edge.bit * unit_interval
+    count += 1
+  }
+
+  if count == 0 { return [] }
+  start = total.sign() * total.abs().floor_div(count)
   var offsets = List<Int>(), errors = List<Int>()
   for edge in link.edges() {
     offset = start + errors.sum().sign() * errors.sum().abs().floor_div(time_constant)

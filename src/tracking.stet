@@ -181,6 +181,22 @@ fn starting_offset(link: Link, edges: [Edge]) -> Int {
   link.shift_without_jitter(first.bit)
 }
 
+// The first edge is judged by the clock's start. Whatever the jitter, that's the mean of the shifts
+// that the first N edges would have with none, rounded toward zero.
+pub proof fn the_clock_starts_at_the_mean(link: Link, mask: Mask, time_constant: TimeConstant) {
+  claim if link.edges() returns edges
+      and edges.size > 0
+      and Link { ..link, jitter: 0 }.edges() returns calm
+      and track(edges, link, mask, time_constant) returns (tracked, _) {
+    edges[0].time - tracked[0].time == mean_shift(calm[..min(time_constant, calm.size)], link)
+  }
+}
+
+spec fn mean_shift(edges: [Edge], link: Link) -> Int {
+  if edges.size == 0 { return 0 }
+  edges.sum(edge => edge.time - edge.bit * link.unit_interval) / edges.size
+}
+
 // Returns the offset that each edge is judged by.
 fn clock_offsets(edges: [Edge], mask: Mask, start: Int, time_constant: TimeConstant) -> List<i128> {
   claim result.size == edges.size

@@ -28,6 +28,23 @@ test "the clock starts at the first edge's wander, whatever its jitter" {
   expect starting_offset(jittered, jittered.edges()) == first.time - 100 * first.bit
 }
 
+// The wander is far too fast to follow, and leaves 5000 fs of margin. So a receiver that was
+// already running would be near its middle, and would pass.
+test "no seed's start fails a link whose fast wander is clear of the mask" {
+  mask = Mask { unit_interval: 100_000, setup: 25_000, hold: 20_000 }
+  link = Link {
+    unit_interval: 100_000,
+    bits: 2000,
+    jitter: 0,
+    wander: 20_000,
+    wander_period: each(5, 20),
+    seed: u64(each(0..100)),
+  }
+
+  (tracked, _) = track(link.edges(), link, mask, each(400, 5000))
+  expect tracked.count(edge => mask.is_violated_at(edge.time)) == 0
+}
+
 test "the clock closes on a step, and an edge only moves it for later ones" {
   expect clock_offsets(edges_of([40, 40, 40, 40, 40]), typical, 8, 2) == [8, 24, 32, 36, 38]
   expect clock_offsets(edges_of([7, -20, 3, 0]), typical, 0, 1) == [0, 7, -20, 3]
