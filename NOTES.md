@@ -26,6 +26,9 @@
 12. `--thin` never changes what's printed.
 13. Every edge of the sample is drawn, as is the worst edge, and no edge is drawn twice.
 14. The Showing line's first number is the number of edges that the eye really holds.
+15. Whatever the jitter, the tracking clock starts at the mean of the shifts that the first N edges
+    would have with none, rounded toward zero. If there are fewer edges, it uses them all. The start
+    isn't a move of the clock, so rule 9 doesn't apply to it.
 
 ## Other rules
 - Bits count from 0, and bit n ideally begins at n unit intervals. Bit 0 has no edge, and nor does
@@ -48,8 +51,8 @@
   out and overlaps nothing. It isn't red.
 - Tracking changes how edges are judged, and never the signal. It refuses no run, even if the
   clock's offset passes 2^63 fs. Like any other setting, N itself has to fit in 64 bits.
-- The tracking clock starts at the shift that the first edge would have with no jitter. Each edge's
-  offset is that start plus S / N, rounded toward zero, where S is the sum of the earlier errors.
+- Each edge's offset is the clock's start plus S / N, rounded toward zero, where S is the sum of the
+  earlier errors.
 - An edge's error is the folded position of its tracked time if that's before the clock edge, that
   position less the unit interval if it's after, and 0 if it's exactly on the clock edge.
 - With tracking, the report's last line is the Tracking line, whose four numbers are 0 if there are

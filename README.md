@@ -72,10 +72,13 @@ With `--track N`, the loop's bandwidth is about the bit rate / (4πN), so the co
 is `--track 133`.
 
 An edge's *shift* is its time less its ideal time, and the clock's *offset* is how late the clock
-is. It starts locked to the wander. Each edge is judged at its *tracked time*, which is its time
-less the offset, and then moves the clock by 1/N of its *error*, which is how late it looks once
-it's folded. So a clock that's outrun may lock onto a neighboring bit. Its edges can then look
-clear, but count as slips.
+is. Each edge is judged at its *tracked time*, which is its time less the offset, and then moves the
+clock by 1/N of its *error*, which is how late it looks once it's folded. So a clock that's outrun
+may lock onto a neighboring bit. Its edges can then look clear, but count as slips.
+
+The clock starts at the mean of the shifts that the first N edges would have with no jitter, or that
+all would have if there are fewer. That start is only an estimate of where a receiver that was
+already running would be. So if the worst edge is among the first few N edges, try another seed.
 
 The report's last line gives the range of the offset, and that of each edge's shift less its offset,
 not folded. The eye is drawn on the tracking clock. Under it, a second plot shows the shifts and the
@@ -129,9 +132,10 @@ Three limits apply to every rule below:
 **Tracking**
 
 - Tracking judges the same signal, and only subtracts the clock's offset from each edge's time.
-- That offset is the clock's start, plus 1/N of the sum of the earlier edges' errors, rounded toward
-  zero. So an edge moves the clock only after it has been judged. That the clock starts at the first
-  edge's shift without its jitter is only tested.
+- Whatever the jitter, the clock starts at the mean of the shifts that the first N edges would have
+  with none, rounded toward zero. If there are fewer edges, it uses them all.
+- An edge's offset is that start, plus 1/N of the sum of the earlier edges' errors, rounded toward
+  zero. So an edge moves the clock only after it has been judged.
 - An edge moves the clock only the way that its error points, by at most 1/N of that error, rounded
   up.
 - Each range in the Tracking line runs from the least value of any edge to the greatest. With no
@@ -147,6 +151,7 @@ Three limits apply to every rule below:
 - With tracking, the slow model also checks the second plot's marks, ticks and zero line. A script
   checks its size, and that no text overlaps or is cut off, by estimating the text's width in a wide
   font. Runs whose offset passes 2^63 fs still finish.
+- On 100 seeds of fast wander that's clear of the mask, a slow clock's start causes no violation.
 - With `--thin`, the slow model checks which edges are drawn, their faintness and the Showing line.
   The script counts them, and checks that the line is under the settings, overlaps nothing and isn't
   cut off. The second plot is the same as without it, and so is the whole picture if no edge is left

@@ -98,8 +98,8 @@ test "a tracking clock follows slow wander, and starts locked to it" with scenar
     ]
     expect report("{all_late} --track 133") == [
       "Violations: 0 of 532 edges",
-      "Worst margin: 39996 fs, clear of the mask (bit 363, folded to 4 fs)",
-      "Tracking: offset 90194 to 90205 fs, leaving shifts of 0 to 4 fs",
+      "Worst margin: 39996 fs, clear of the mask (bit 498, folded to 4 fs)",
+      "Tracking: offset 90195 to 90205 fs, leaving shifts of -1 to 4 fs",
     ]
   })
 }
@@ -298,7 +298,7 @@ test "README.md's link passes with tracking, and gives the picture that it alway
     expect run_command("{command.trim_suffix(`\`)}{more_options.trim()}")
       == CommandResult { stdout: "{count.trim()}\n{margin.trim()}\n{ranges.trim()}\n" }
     expect fingerprint(read_file("eye.svg") else panic("the picture wasn't saved"))
-      == "f4a3dad3cd88132024e8951554ff06f067613dba4ba3842d94261af2397e4b6d"
+      == "10d3c7bc332e4aaccaf937016a5ae680cccd367b23b8751a2e776d5917102bc3"
   })
 }
 

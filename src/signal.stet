@@ -97,17 +97,45 @@ pub proof fn noise_leaves_the_bits_alone(a: Link, b: Link) {
 // jitter, in standard deviations.
 fn Link.shift_at(self, bit: Int, deviation: F64) -> Int {
   claim if @jitter == 0 and succeeds { result.abs() <= @wander }
+  claim if @jitter == 0 and succeeds { result == @shift_without_jitter(bit) }
 
   jitter = F64(@jitter) * deviation
   whole_jitter = jitter.round().to_int() else fail MovedTooFar {}
 
   // Only the jitter's fraction is added as a float, or a huge shift would round a small one.
   fraction = jitter - jitter.round()
+  prove if @jitter == 0 { whole_jitter == 0 }
+  prove if @jitter == 0 { fraction == 0.0 }
+  proof either_zero_will_do(@wander_at(bit), fraction, @wander)
   whole_jitter.checked_add(@whole_wander(bit, fraction)) else fail MovedTooFar {}
+}
+
+// A float has two zeros, and adding either gives the same whole number.
+proof fn either_zero_will_do(value: F64, zero: F64, limit: Length) {
+  claim if zero == 0.0 {
+    (value + zero).round().to_int_clamped(-limit, limit)
+      == (value + 0.0).round().to_int_clamped(-limit, limit)
+  }
+
+  if zero == 0.0 and value.is_nan() {
+    prove (value + zero).round().is_nan() and (value + 0.0).round().is_nan()
+  } else if zero == 0.0 {
+    prove value + zero == value + 0.0
+    prove (value + zero).round() == (value + 0.0).round()
+  }
 }
 
 // Returns how far a bit's edge would be from its ideal time if the link had no jitter.
 pub fn Link.shift_without_jitter(self, bit: Int) -> Int { @whole_wander(bit, 0.0) }
+
+// That's the shift that each edge really has when the jitter is 0.
+pub proof fn shift_without_jitter_is_real(link: Link) {
+  claim if link.edges() returns edges and Link { ..link, jitter: 0 }.edges() returns calm {
+    edges.size == calm.size and every at, edge in calm {
+      edge.time - edge.bit * link.unit_interval == link.shift_without_jitter(edges[at].bit)
+    }
+  }
+}
 
 // The limit is for a wander over 2^53 fs, which a float may round up.
 fn Link.whole_wander(self, bit: Int, jitter_fraction: F64) -> Int {

@@ -32,7 +32,10 @@ pub fn track(
   time_constant: TimeConstant,
 ) -> (List<Edge>, Tracking) {
   spec given = old edges
-  spec start = starting_offset(link, given)
+  spec start = starting_offset(link, given, time_constant)
+
+  // The wander's noise isn't proved never to panic, so other proofs have to be told this.
+  claim starting_offset(link, given, time_constant) returns _
 
   // Only an edge's time changes, and by the offset that the edges before it left.
   claim result.0.size == given.size
@@ -70,7 +73,7 @@ pub fn track(
 
   claim result.1.time_constant == time_constant
 
-  offsets = clock_offsets(edges, mask, starting_offset(link, edges), time_constant)
+  offsets = clock_offsets(edges, mask, starting_offset(link, edges, time_constant), time_constant)
   columns = columns_of(edges, offsets, link)
   for at, offset in offsets { edges[at].time -= offset }
   tracking = Tracking {
@@ -175,10 +178,12 @@ fn phase_error(tracked_time: i128, mask: Mask) -> Int {
   if position < mask.clock() { position } else { position - mask.unit_interval }
 }
 
-// The clock starts locked to the wander.
-fn starting_offset(link: Link, edges: [Edge]) -> Int {
-  first = edges.first() else return 0
-  link.shift_without_jitter(first.bit)
+// Estimates where a clock that was already running would be. It follows only the wander that's
+// slower than its time constant, so that's the mean of the wander over so many edges.
+fn starting_offset(link: Link, edges: [Edge], time_constant: TimeConstant) -> Int {
+  first = edges.first_items(time_constant)
+  if first.is_empty() { return 0 }
+  Int(first.sum(edge => i128(link.shift_without_jitter(edge.bit))) / first.size)
 }
 
 // The first edge is judged by the clock's start. Whatever the jitter, that's the mean of the shifts
@@ -189,6 +194,27 @@ pub proof fn the_clock_starts_at_the_mean(link: Link, mask: Mask, time_constant:
       and Link { ..link, jitter: 0 }.edges() returns calm
       and track(edges, link, mask, time_constant) returns (tracked, _) {
     edges[0].time - tracked[0].time == mean_shift(calm[..min(time_constant, calm.size)], link)
+  }
+
+  signal.shift_without_jitter_is_real(link)
+  if link.edges() returns edges and Link { ..link, jitter: 0 }.edges() returns calm {
+    spec count = min(time_constant, calm.size)
+    shifts_add_up(edges[..count], calm[..count], link)
+  }
+}
+
+proof fn shifts_add_up(edges: [Edge], calm: [Edge], link: Link) {
+  require edges.size == calm.size
+  require every at, edge in calm {
+    link.shift_without_jitter(edges[at].bit) returns _
+      and link.shift_without_jitter(edges[at].bit) == edge.time - edge.bit * link.unit_interval
+  }
+
+  claim edges.sum(edge => link.shift_without_jitter(edge.bit))
+    == calm.sum(edge => edge.time - edge.bit * link.unit_interval)
+
+  if edges.size > 0 {
+    shifts_add_up(edges[..edges.size - 1], calm[..calm.size - 1], link)
   }
 }
 

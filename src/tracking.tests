@@ -20,12 +20,15 @@ test "in an odd unit interval, the error turns at the clock edge, which is round
   expect phase_error(5, Mask { ..typical, unit_interval: 1 }) == 0
 }
 
-test "the clock starts at the first edge's wander, whatever its jitter" {
-  link = Link { unit_interval: 100, bits: 20, jitter: 0, wander: 900, wander_period: 5, seed: 0 }
-  first = link.edges()[0]
+test "the clock starts at the first N edges' mean wander, whatever their jitter" (seed: u64) {
+  wander = each(900, 1 << 62)
+  link = Link { unit_interval: 100, bits: 200, jitter: 0, wander, wander_period: 500, seed }
   jittered = Link { ..link, jitter: 500 }
-  expect jittered.edges()[0].time != first.time
-  expect starting_offset(jittered, jittered.edges()) == first.time - 100 * first.bit
+  expect jittered.edges() != link.edges()
+
+  time_constant = each(1, 2, 20, Int.max_value())
+  shifts = link.edges().first_items(time_constant).map(edge => edge.time - 100 * edge.bit)
+  expect starting_offset(jittered, jittered.edges(), time_constant) == shifts.sum() / shifts.size
 }
 
 // The wander is far too fast to follow, and leaves 5000 fs of margin. So a receiver that was
