@@ -410,6 +410,21 @@ test "the thinnest eye has the first edge and the worst, and they aren't faint" 
   })
 }
 
+test "a thinned eye has as many rising edges as falling, when N nearly divides the run's edges"
+    with scenarios {
+  (target, drawn, rising) = each((128, 129, 65), (257, 257, 129))
+  with_tool(() => {
+    arguments = "{ten_gigabits} --jitter 4000 --thin {target}"
+    expect report(arguments) == [
+      "Violations: 0 of 513 edges",
+      "Worst margin: 13130 fs, clear of the mask (bit 361, folded to 11870 fs)",
+    ]
+
+    blue = read_back.picture(picture(arguments), 100_000).blue
+    expect (blue.size, blue.count(curves => curves[0].is_rising)) == (drawn, rising)
+  })
+}
+
 test "a run of N edges or fewer gives the picture that it does without thinning" with scenarios {
   with_tool(() => {
     four = "{ten_gigabits} --bits 8 --jitter 2000"
