@@ -92,3 +92,13 @@ test "an eye isn't thinned if no edge can be left out" {
   expect bits_kept([0, 0, 9], 2) is none
   expect bits_kept([0, 40, 40, 40], 1) is none
 }
+
+// The edges tie, so the worst is the first, which is in the sample anyway.
+test "however it's thinned, a clear eye has N edges, which rise and fall in turn" {
+  edge_count = each(2..=60)
+  for target in 1..edge_count {
+    thinned = eye_of(List.filled(edge_count, 0), target)
+    expect thinned.drawn_clear().map(edge => edge.is_rising)
+      == List.filled_by(target, i => i % 2 == 0)
+  }
+}

@@ -1,5 +1,5 @@
 // Chooses the edges to draw when there are too many for a small picture.
-import ./signal { Edge }
+import ./signal { Edge, Link }
 import ./timing { Mask }
 
 // The number of edges to aim for.
@@ -57,6 +57,19 @@ pub spec fn sample_number(i: Int, edge_count: Int, target: Target) -> Int {
 
 pub spec fn is_in_sample(number: Int, edge_count: Int, target: Target) -> Bool {
   any i in 0..target { number == sample_number(i, edge_count, target) }
+}
+
+// The sample is N different edges, which rise and fall in turn, so it's never half an eye. Tracking
+// changes neither an edge's number nor its direction.
+pub proof fn the_sample_rises_and_falls_in_turn(link: Link, target: Target) {
+  claim if link.edges() returns edges and target < edges.size {
+    (every i in 0..target { 0 <= sample_number(i, edges.size, target) < edges.size })
+      and every i in 1..target {
+        sample_number(i - 1, edges.size, target) < sample_number(i, edges.size, target)
+          and edges[sample_number(i - 1, edges.size, target)].is_rising
+            != edges[sample_number(i, edges.size, target)].is_rising
+      }
+  }
 }
 
 // Whether the edge with this number is in the sample, which is spread evenly over the run.
