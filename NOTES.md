@@ -29,6 +29,7 @@
 15. Whatever the jitter, the tracking clock starts at the mean of the shifts that the first N edges
     would have with none, rounded toward zero. If there are fewer edges, it uses them all. The start
     isn't a move of the clock, so rule 9 doesn't apply to it.
+16. The sample is N different edges, which rise and fall in turn.
 
 ## Other rules
 - Bits count from 0, and bit n ideally begins at n unit intervals. Bit 0 has no edge, and nor does
@@ -67,9 +68,10 @@
 - Wander needn't start from zero, so a run that's much shorter than its period sees a nearly fixed
   offset. A period under about ten bits is too short for the edges to follow, and looks like jitter.
 - Every edge is drawn, however many there are, unless the run has more than `--thin N`. Then its E
-  edges are numbered from 0 in the order of their bits, red and blue alike, and the sample is those
-  numbered i × E / N, rounded down, for each i from 0 to N − 1. The eye holds the sample, the worst
-  edge and every red edge, and no others. A slip isn't kept for being one.
+  edges are numbered from 0 in the order of their bits, red and blue alike, and the sample has one
+  for each i from 0 to N − 1. Its number is i × E / N, rounded down, plus 1 if just one of that
+  number and i is odd. The eye holds the sample, the worst edge and every red edge, and no others.
+  A slip isn't kept for being one.
 - Like any other setting, `--thin`'s N has to fit in 64 bits.
 - A drawn edge keeps its position, direction and color. Each color's faintness goes by how many of
   its edges are drawn. The report and the second plot cover every edge, drawn or not.

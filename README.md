@@ -47,16 +47,16 @@ a million. For the report alone, use `--out /dev/null`. For a picture that opens
     Violations: 0 of 500822 edges
     Worst margin: 7459 fs, clear of the mask (bit 505551, folded to 17541 fs)
 
-If a run has more than N edges, `--thin N` draws a *sample* of N that are evenly spaced, the worst
-edge and every red edge. The report and the second plot of `--track` still cover them all. If any
-edge was left out, the picture says so under the settings:
+If a run has more than N edges, `--thin N` draws a *sample* of N, the worst edge and every red
+edge. The sample is spread evenly over the run, and its edges rise and fall in turn. The report and
+the second plot of `--track` still cover every edge. If any was left out, the picture says so under
+the settings:
 
     Showing 2001 of 500822 edges (thin 2000)
 
 Red edges are never left out, so that the printed count is still the number that you see. A run with
-very many violations therefore stays large, and looks redder than it is. Edges rise and fall in
-turn, so if the run's edges are an even multiple of N, the whole sample goes the same way, and
-another N mends that. Thinning takes about 25 more bytes of memory for each blue edge it keeps.
+very many violations therefore stays large, and looks redder than it is. Thinning takes about 25
+more bytes of memory for each blue edge it keeps.
 
 ## A clock that tracks the wander
 A real receiver recovers its clock from the data, so it follows slow wander and fails on fast
@@ -114,6 +114,7 @@ Three limits apply to every rule below:
   number. No edge is drawn twice.
 - Every other edge is drawn in blue, unless the run has more edges than `--thin` asks for. Then the
   sample and the worst edge are drawn, and no other blue edge is.
+- The sample is N different edges, which rise and fall in turn.
 - `--thin` changes neither the report nor whether the signal is refused.
 - There's a Showing line exactly when an edge was left out. It gives the number of edges drawn, the
   number in the run, and N.

@@ -73,8 +73,8 @@ fn bits_kept(shifts: [Int], target: Target) -> List<Int>? {
 }
 
 test "thinning keeps the sample and the worst edge, once each and in order" {
-  expect bits_kept([0, 0, 0, 0, 9, 0, 0, 0, 0, 0], 4) == [1, 3, 5, 6, 8]
-  expect bits_kept([0, 0, 9, 0, 0, 0, 0, 0, 0, 0], 4) == [1, 3, 6, 8]
+  expect bits_kept([0, 0, 0, 0, 9, 0, 0, 0, 0, 0], 4) == [1, 4, 5, 7, 8]
+  expect bits_kept([0, 0, 0, 9, 0, 0, 0, 0, 0, 0], 4) == [1, 4, 7, 8]
 }
 
 test "of the edges that tie for the worst, thinning keeps just the one that's reported" {
@@ -82,7 +82,7 @@ test "of the edges that tie for the worst, thinning keeps just the one that's re
 }
 
 test "violating edges are numbered with the rest, and a slip isn't kept for being one" {
-  expect bits_kept([40, 40, 0, 0, 100, 0, 40, 0, 0, 0], 4) == [3, 6, 8]
+  expect bits_kept([40, 40, 0, 0, 100, 0, 40, 0, 0, 0], 4) == [4, 8]
   expect bits_kept([40, 0], 1) == []
 }
 

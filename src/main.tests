@@ -283,7 +283,7 @@ test "README.md's long run is thinned, and gives the picture that it always has"
     expect run_command("{command.trim_suffix(`\`)}{more_options.trim()}")
       == CommandResult { stdout: "{count.trim()}\n{margin.trim()}\n" }
     expect fingerprint(read_file("eye.svg") else panic("the picture wasn't saved"))
-      == "afac4f8c3c5e93ec19a6294e554cf631563a810713034bd911b9f698f90eb4ba"
+      == "a2ddc61464093c6a63c15e10dfc326aa377eeeb477e67a8a8d226d3a0d19c983"
   })
 }
 
@@ -657,7 +657,11 @@ fn slow_sample(edges: [Edge], thin: Int?) -> List<Int> {
   bits = edges.map(edge => edge.bit).sorted()
   target = thin else return bits
   if bits.size <= target { return bits }
-  List.filled_by(target, i => bits[(i * bits.size).floor_div(target)])
+  List.filled_by(target, i => {
+    number = (i * bits.size).floor_div(target)
+    odd_ones = [number, i].count(each_one => each_one % 2 == 1)
+    bits[if odd_ones == 1 { number + 1 } else { number }]
+  })
 }
 
 // Up to 16 edges are solid, and four times as many are half as strong.

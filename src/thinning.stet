@@ -50,9 +50,15 @@ pub fn clear_edges_to_draw(edges: [Edge], mask: Mask, worst: Edge?, target: Targ
   kept
 }
 
-// The number of the sample's edge i, in the words of the rule. Both count from 0.
+// The number of the sample's edge i, in the words of the rule. Both count from 0. Opaque, since
+// other proofs are much quicker without its arithmetic.
 pub spec fn sample_number(i: Int, edge_count: Int, target: Target) -> Int {
-  i * edge_count / target
+  opaque
+
+  claim if 0 <= i < target < edge_count { 0 <= result < edge_count and result % 2 == i % 2 }
+
+  spaced = i * edge_count / target
+  if spaced % 2 == i % 2 { spaced } else { spaced + 1 }
 }
 
 pub spec fn is_in_sample(number: Int, edge_count: Int, target: Target) -> Bool {
@@ -70,6 +76,16 @@ pub proof fn the_sample_rises_and_falls_in_turn(link: Link, target: Target) {
             != edges[sample_number(i, edges.size, target)].is_rising
       }
   }
+
+  if link.edges() returns edges { even_edges_go_one_way(edges) }
+}
+
+proof fn even_edges_go_one_way(edges: [Edge]) {
+  require every at in 1..edges.size { edges[at - 1].is_rising != edges[at].is_rising }
+
+  claim every at, edge in edges { (edge.is_rising == edges[0].is_rising) == (at % 2 == 0) }
+
+  if edges.size > 0 { even_edges_go_one_way(edges[..edges.size - 1]) }
 }
 
 // Whether the edge with this number is in the sample, which is spread evenly over the run.
@@ -78,8 +94,13 @@ fn is_sampled(number: Int, edge_count: Int, target: Target) -> Bool {
 
   claim result == is_in_sample(number, edge_count, target)
 
-  // This is the first place in the sample whose edge isn't before this one.
-  place = (number * target).ceil_div(edge_count)
-  prove if sample_number(place, edge_count, target) == number { 0 <= place < target }
-  place * edge_count / target == number
+  // The sample's edge i is at most one past i × E / N, and its number is odd just when i is. So of
+  // the first two places that could reach this number, only one can be its own.
+  first = (max(number - 1, 0) * target).ceil_div(edge_count)
+  place = if first % 2 == number % 2 { first } else { first + 1 }
+  prove if place * edge_count / target <= number {
+    0 <= place < target and sample_number(place, edge_count, target) == number
+  }
+
+  place * edge_count / target <= number
 }
