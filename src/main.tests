@@ -374,6 +374,23 @@ test "thinning a million bits gives their whole report, and a small picture" wit
   })
 }
 
+test "a failing link's thinned picture says how much of each color it shows" with scenarios {
+  set_time_limit(120s)
+  with_tool(() => {
+    expect report("{ten_gigabits} --bits 1000000 --jitter 4000 --wander 40000 --thin 2000") == [
+      "Violations: 130094 of 500306 edges",
+      "Worst margin: -22497 fs, inside the mask (bit 632986, folded to 47503 fs)",
+      "Slips: 15 of 500306 edges, 11 early and 4 late (first at bit 45884)",
+    ]
+
+    svg = read_file("eye.svg") else panic("the picture wasn't saved")
+    expect edges_in(svg) == 131551
+
+    colors = "130094 of 130094 red, 1457 of 370212 blue"
+    expect svg.count(">Showing 131551 of 500306 edges (thin 2000): {colors}<") == 1
+  })
+}
+
 fn second_plot(svg: Str) -> Str {
   svg.cut_text(`<g id="shift-plot"`).1 else panic("there's no second plot")
 }
