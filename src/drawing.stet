@@ -280,12 +280,22 @@ fn thinning_caption(measured: Eye) -> Html {
 
 // Returns none if no edge was left out.
 fn showing_line(measured: Eye) -> Text? {
-  // These are the sizes of the blue and the red group.
-  spec drawn = measured.drawn_clear().size + measured.violating.size
-  spec total = measured.clear.size + measured.violating.size
-  claim (result is none) == (drawn == total)
+  // These are the sizes of the red and the blue group. The run has no other red edge.
+  spec red = measured.violating.size
+  spec blue = measured.drawn_clear().size
+  spec all_blue = measured.clear.size
+  claim (result is none) == (blue == all_blue)
+
+  // If red has more than its share of the picture, the line gives both colors' shares.
   claim if measured.thinned is some(Thinned { target, .. }) {
-    result is some(line) and line == "Showing {drawn} of {total} edges (thin {target})"
+    result is some(line)
+      and if red == 0 {
+        line == "Showing {blue} of {all_blue} edges (thin {target})"
+      } else {
+        line
+          == "Showing {red + blue} of {red + all_blue} edges (thin {target}): "
+            + "{red} of {red} red, {blue} of {all_blue} blue"
+      }
   }
 
   Thinned { target, clear } = try measured.thinned

@@ -721,7 +721,10 @@ fn expect_model(
     options += " --thin {target}"
     shown = red.size + blue.size
     if shown < edges.size {
-      showing.push("Showing {shown} of {edges.size} edges (thin {target})")
+      violations = edges.size - clear.size
+      colors = ": {red.size} of {violations} red, {blue.size} of {clear.size} blue"
+      totals = "Showing {shown} of {edges.size} edges (thin {target})"
+      showing.push(if violations > 0 { totals + colors } else { totals })
     }
   }
 

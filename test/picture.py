@@ -165,7 +165,8 @@ def check_thinning(arguments, target):
     # It's in the row under the settings.
     texts = list(text_boxes(root))
     lines = [text for text, *_ in texts]
-    at = lines.index(f"Showing {red + blue} of {edges} edges (thin {target})")
+    colors = f": {red} of {violations} red, {blue} of {edges - violations} blue" if violations else ""
+    at = lines.index(f"Showing {red + blue} of {edges} edges (thin {target}){colors}")
     assert lines[at - 1].startswith(("jitter ", "track ")), f"{thinned}: {lines[at - 1]}"
     assert texts[at][1] == texts[at - 1][1] and 0 < texts[at][2] - texts[at - 1][4] < 10, thinned
     return red, blue
