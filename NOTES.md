@@ -1,9 +1,7 @@
 # Notes
 
 ## Open questions
-- Should `--thin` ever leave out a red edge? It leaves out what "the picture can do without", and by
-  rule 3 that's never a red one. So a run with very many violations still makes a large picture, in
-  which red has more than its share. Thinning them too would mean changing that rule in SPEC.md.
+None.
 
 ## Rules that must always hold
 1. A folded edge is at a position from zero up to, but not including, the unit interval, and that
@@ -24,8 +22,9 @@
 11. With tracking, the rules for folds, violations, red edges, the worst margin and slips all hold
     of the tracked times.
 12. `--thin` never changes what's printed.
-13. Every edge of the sample is drawn, as is the worst edge, and no edge is drawn twice.
-14. The Showing line's first number is the number of edges that the eye really holds.
+13. Every edge of the sample is drawn, as are the worst edge and every red one, and no edge is drawn
+    twice.
+14. Every count in the Showing line is true of the picture and the run.
 15. Whatever the jitter, the tracking clock starts at the mean of the shifts that the first N edges
     would have with none, rounded toward zero. If there are fewer edges, it uses them all. The start
     isn't a move of the clock, so rule 9 doesn't apply to it.
@@ -77,6 +76,8 @@
   its edges are drawn. The report and the second plot cover every edge, drawn or not.
 - Only if an edge was left out, the picture has a Showing line under the settings, where it overlaps
   nothing and isn't cut off. Otherwise the picture is exactly the one without `--thin`.
+- Only if the run has a violation, the Showing line goes on to give the number drawn and the run's
+  number, for red and then for blue.
 - An edge's slope is only for looks. A blue edge's tail may enter the mask, since it's timed where
   it crosses 50%.
 - A run in which an edge moves by more than 2^63 fs, by its jitter alone or with its wander, is

@@ -55,8 +55,12 @@ the settings:
     Showing 2001 of 500822 edges (thin 2000)
 
 Red edges are never left out, so that the printed count is still the number that you see. A run with
-very many violations therefore stays large, and looks redder than it is. Thinning takes about 25
-more bytes of memory for each blue edge it keeps.
+very many violations therefore stays large, and looks redder than it is. So if there's a violation,
+the line also gives each color's number in the picture and in the run:
+
+    Showing 131551 of 500306 edges (thin 2000): 130094 of 130094 red, 1457 of 370212 blue
+
+Thinning takes about 25 more bytes of memory for each blue edge it keeps.
 
 ## A clock that tracks the wander
 A real receiver recovers its clock from the data, so it follows slow wander and fails on fast
@@ -117,7 +121,7 @@ Three limits apply to every rule below:
 - The sample is N different edges, which rise and fall in turn.
 - `--thin` changes neither the report nor whether the signal is refused.
 - There's a Showing line exactly when an edge was left out. It gives the number of edges drawn, the
-  number in the run, and N.
+  number in the run, and N. Just when there's a violation, it gives both numbers for each color too.
 - The mask covers exactly the positions where an edge would be a violation.
 - The picture depends on the options alone, so one build always draws the same one for them.
 

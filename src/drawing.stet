@@ -299,5 +299,8 @@ fn showing_line(measured: Eye) -> Text? {
   }
 
   Thinned { target, clear } = try measured.thinned
-  "Showing {clear.size + measured.violating.size} of {measured.edge_count()} edges (thin {target})"
+  violations = measured.violating.size
+  totals = "Showing {clear.size + violations} of {measured.edge_count()} edges (thin {target})"
+  if violations == 0 { return totals }
+  "{totals}: {violations} of {violations} red, {clear.size} of {measured.clear.size} blue"
 }
