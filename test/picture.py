@@ -111,6 +111,15 @@ def check_layout(root, arguments):
         assert is_apart, f"{arguments}: {a} overlaps {b}"
 
 
+# The clock edge, and so the middle of the mask's label, is at the plot's left side.
+shortest = "--ui 1 --setup 0 --hold 0 --bits 20"
+report, picture = run(shortest)
+assert report == (
+    "Violations: 11 of 11 edges\nWorst margin: 0 fs, exactly on the mask (bit 2, folded to 0 fs)\n"
+), report
+check_layout(ElementTree.fromstring(picture), shortest)
+
+
 def check_tracking(arguments, time_constant):
     """Checks the picture's layout too, and returns the report."""
     tracked = f"{arguments} --track {time_constant}"
