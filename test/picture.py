@@ -38,47 +38,6 @@ def check_heading(root, report):
         assert band.get("fill") != texts[2].get("fill")
 
 
-def check(arguments):
-    """Returns how many edges are red and how many are blue."""
-    report, picture = run(arguments)
-    assert run(arguments) == (report, picture), f"{arguments}: a second run differs"
-
-    violations, edges = map(int, re.match(r"Violations: (\d+) of (\d+) edge", report).groups())
-    root = ElementTree.fromstring(picture)
-    check_heading(root, report)
-    groups = {group.get("stroke"): group for group in root.iter(SVG + "g")}
-    red, blue = len(groups[RED]), len(groups[BLUE])
-    assert (red, red + blue) == (violations, edges), f"{arguments}: {red} red, {blue} blue: {report}"
-    assert picture.count(RED.encode()) == 1, f"{arguments}: something else is red"
-    return red, blue
-
-
-red, blue = check("--ui 100000 --setup 25000 --hold 20000 --bits 1000000 --jitter 4000 --wander 24000")
-assert 0 < red < blue
-
-# The optimized build gives the picture that this seed always has.
-with open("eye.svg", "rb") as saved:
-    fingerprint = hashlib.sha256(saved.read()).hexdigest()
-assert (red, blue) == (7441, 492865), f"a million bits now give {red} red edges and {blue} blue"
-assert fingerprint == "5084177ae18f6f4c37a43abc6acc94d3e29254c037530a57afd85ac4bf22288f", fingerprint
-
-assert check("--ui 100 --setup 10 --hold 10 --bits 1") == (0, 0)
-
-red, blue = check(f"--ui 1 --setup {MOST} --hold {MOST}")
-assert red > 0 and blue == 0
-
-red, blue = check(
-    f"--ui {MOST} --setup {MOST // 4} --hold {MOST // 4} --jitter {MOST // 32} --wander {MOST // 2}"
-    f" --seed {2**64 - 1}"
-)
-assert red > 0 and blue > 0
-
-# These have slips. The shortest unit intervals put the clock edge, and so its label, off center.
-for mask in ["--ui 1 --setup 0 --hold 0", "--ui 3 --setup 0 --hold 0", "--ui 100 --setup 70 --hold 5"]:
-    assert "\nSlips: " in run(f"{mask} --jitter 50")[0]
-    check(f"{mask} --jitter 50")
-
-
 def text_width(text):
     """In font sizes. It's a little more than in DejaVu Sans, which is a wide font."""
     widths = {" ,.:'·ijl": 0.34, "()-‹›frt": 0.42, "mw%MW": 1.0, "ABCEPRSTV": 0.7}
@@ -111,17 +70,57 @@ def check_layout(root, arguments):
         assert is_apart, f"{arguments}: {a} overlaps {b}"
 
 
+def check(arguments):
+    """Returns how many edges are red and how many are blue."""
+    report, picture = run(arguments)
+    assert run(arguments) == (report, picture), f"{arguments}: a second run differs"
+
+    violations, edges = map(int, re.match(r"Violations: (\d+) of (\d+) edge", report).groups())
+    root = ElementTree.fromstring(picture)
+    check_heading(root, report)
+    check_layout(root, arguments)
+    groups = {group.get("stroke"): group for group in root.iter(SVG + "g")}
+    red, blue = len(groups[RED]), len(groups[BLUE])
+    assert (red, red + blue) == (violations, edges), f"{arguments}: {red} red, {blue} blue: {report}"
+    assert picture.count(RED.encode()) == 1, f"{arguments}: something else is red"
+    return red, blue
+
+
+red, blue = check("--ui 100000 --setup 25000 --hold 20000 --bits 1000000 --jitter 4000 --wander 24000")
+assert 0 < red < blue
+
+# The optimized build gives the picture that this seed always has.
+with open("eye.svg", "rb") as saved:
+    fingerprint = hashlib.sha256(saved.read()).hexdigest()
+assert (red, blue) == (7441, 492865), f"a million bits now give {red} red edges and {blue} blue"
+assert fingerprint == "5084177ae18f6f4c37a43abc6acc94d3e29254c037530a57afd85ac4bf22288f", fingerprint
+
+assert check("--ui 100 --setup 10 --hold 10 --bits 1") == (0, 0)
+
+red, blue = check(f"--ui 1 --setup {MOST} --hold {MOST}")
+assert red > 0 and blue == 0
+
+red, blue = check(
+    f"--ui {MOST} --setup {MOST // 4} --hold {MOST // 4} --jitter {MOST // 32} --wander {MOST // 2}"
+    f" --seed {2**64 - 1}"
+)
+assert red > 0 and blue > 0
+
+# These have slips. The shortest unit intervals put the clock edge, and so its label, off center.
+for mask in ["--ui 1 --setup 0 --hold 0", "--ui 3 --setup 0 --hold 0", "--ui 100 --setup 70 --hold 5"]:
+    assert "\nSlips: " in run(f"{mask} --jitter 50")[0]
+    check(f"{mask} --jitter 50")
+
 # The clock edge, and so the middle of the mask's label, is at the plot's left side.
 shortest = "--ui 1 --setup 0 --hold 0 --bits 20"
-report, picture = run(shortest)
-assert report == (
+assert run(shortest)[0] == (
     "Violations: 11 of 11 edges\nWorst margin: 0 fs, exactly on the mask (bit 2, folded to 0 fs)\n"
-), report
-check_layout(ElementTree.fromstring(picture), shortest)
+)
+assert check(shortest) == (11, 0)
 
 
 def check_tracking(arguments, time_constant):
-    """Checks the picture's layout too, and returns the report."""
+    """Checks the plots' sizes too, and returns the report."""
     tracked = f"{arguments} --track {time_constant}"
     check(tracked)
     report, picture = run(tracked)
@@ -131,8 +130,6 @@ def check_tracking(arguments, time_constant):
 
     _, plot = picture.split(b'<g id="shift-plot"')
     assert len(plot) < 60_000, f"{tracked}: the plot takes {len(plot)} bytes"
-
-    check_layout(root, tracked)
     return report
 
 
@@ -190,3 +187,35 @@ assert red == 7441 and 0 < blue < 2000
 for noise, tracking in itertools.product(["--jitter 2000", "--jitter 30000"], ["", "--track 8"]):
     assert ("Slips" in run(f"{link} {noise} {tracking}")[0]) == (noise == "--jitter 30000")
     check_thinning(f"{link} {noise} {tracking}", 100)
+
+
+def lengthen_counts(root):
+    """Gives each count of edges or bits as many digits as it can have in the longest run."""
+    for text in root.iter(SVG + "text"):
+        if text.text.startswith(("Violations", "Worst", "Slips", "Showing")):
+            text.text = re.sub(r"\b\d+\b(?! fs)", "99999999", text.text)
+        text.text = re.sub(r"· bits \d+", "· bits 100000000", text.text)
+
+
+# Whatever the options: each place that the clock edge can have, the shortest and the longest
+# numbers, and every mix of the lines that a picture may have.
+showing_lines = set()
+for unit_interval, window, noise, tracking, thinning in itertools.product(
+    [1, 2, 3, 5, 100_000, MOST],
+    [0, MOST // 4, MOST],
+    [
+        "--bits 1",
+        "--bits 100",
+        f"--bits 100 --jitter {MOST // 8} --wander {MOST // 2} --wander-period {MOST} --seed {2**64 - 1}",
+    ],
+    ["", "--track 1", f"--track {MOST}"],
+    ["", "--thin 1"],
+):
+    arguments = f"--ui {unit_interval} --setup {window} --hold {window} {noise} {tracking} {thinning}"
+    picture = run(arguments)[1]
+    root = ElementTree.fromstring(picture)
+    lengthen_counts(root)
+    check_layout(root, arguments)
+    if b">Showing " in picture:
+        showing_lines.add((b" blue<" in picture, b">Slips: " in picture, tracking != ""))
+assert len(showing_lines) >= 6, showing_lines
