@@ -61,7 +61,7 @@ None.
   offset over them. It has a key, a zero line and round numbers on both axes, and its scale fits
   zero and every value. Edges that share a pixel's width show as their whole range. It adds under
   200 kB, and has nothing red.
-- With tracking, no text in the picture overlaps or is cut off.
+- Whatever the options, no text in the picture overlaps or is cut off.
 - With one seed, changing the jitter or the wander leaves the other and the bits as they were, and
   more bits continue the same signal.
 - Wander needn't start from zero, so a run that's much shorter than its period sees a nearly fixed

@@ -153,14 +153,14 @@ Three limits apply to every rule below:
   each edge's color, position, direction and wrapped copy, the mask, the clock line, the ring and
   the slips. An XML parser counts the red edges of a million bits, and checks that the slips' band
   is clear of the text above and below it.
+- No text overlaps or is cut off. A script estimates its width in a wide font, with and without each
+  optional line, for the shortest unit intervals and the longest numbers.
 - With tracking, the slow model also checks the second plot's marks, ticks and zero line. A script
-  checks its size, and that no text overlaps or is cut off, by estimating the text's width in a wide
-  font. Runs whose offset passes 2^63 fs still finish.
+  checks its size. Runs whose offset passes 2^63 fs still finish.
 - On 100 seeds of fast wander that's clear of the mask, a slow clock's start causes no violation.
 - With `--thin`, the slow model checks which edges are drawn, their faintness and the Showing line.
-  The script counts them, and checks that the line is under the settings, overlaps nothing and isn't
-  cut off. The second plot is the same as without it, and so is the whole picture if no edge is left
-  out.
+  The script counts them, and checks that the line is under the settings. The second plot is the
+  same as without it, and so is the whole picture if no edge is left out.
 - Each option reaches its setting, valid ones are accepted, and bad ones are refused.
   `PROGRAM=out/eye sh slow/most_bits.sh` runs the most bits, which the other tests don't.
 - A saved seed keeps its picture from one build to the next. Tests hold some known edges and

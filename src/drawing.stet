@@ -227,7 +227,7 @@ fn axes(measured: Eye) -> Html {
   which_clock = if measured.tracking is none { "" } else { ", on the tracking clock" }
   """
     {ticks}<text x="{plot_width / 2}" y="{plot_height + 46}" text-anchor="middle">Position in the unit interval of {mask.unit_interval} fs{which_clock}</text>
-    <text x="{clock_label_x(measured).to_fixed(2)}" y="-10" text-anchor="middle" fill="{mask_color}">setup ‹ clock edge › hold</text>
+    <text x="{clock_label_x(mask).to_fixed(2)}" y="-10" text-anchor="middle" fill="{mask_color}">setup ‹ clock edge › hold</text>
     <text x="-8" y="{high + 5}" text-anchor="end">high</text>
     <text x="-8" y="{threshold + 5}" text-anchor="end">50%</text>
     <text x="-8" y="{low + 5}" text-anchor="end">low</text>
@@ -236,11 +236,8 @@ fn axes(measured: Eye) -> Html {
 }
 
 // In a unit interval of 1 fs, the clock edge is at the plot's left side, where a wide font would
-// cut its label off. That's left alone for a fixed clock, whose saved pictures mustn't change.
-fn clock_label_x(measured: Eye) -> F64 {
-  x = x_of(measured.mask.clock(), measured.mask)
-  if measured.tracking is none { x } else { max(x, 30.0) }
-}
+// cut its label off.
+fn clock_label_x(mask: Mask) -> F64 { max(x_of(mask.clock(), mask), 30.0) }
 
 fn worst_ring(measured: Eye) -> Html {
   worst = measured.worst() else return ""
