@@ -84,5 +84,3 @@ None.
   refused as a bad option.
 - The picture replaces any file of that name, and can't go to a pipe. The report is printed only
   once the picture is saved.
-- A run that's stopped while it saves, even by Ctrl-C, leaves a hidden part of the picture beside
-  that file. The next save under the same name removes it.

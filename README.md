@@ -62,6 +62,17 @@ the line also gives each color's number in the picture and in the run:
 
 Thinning takes about 25 more bytes of memory for each blue edge it keeps.
 
+## A stopped run can leave a hidden file
+The picture is written to a hidden file in its folder, which is renamed once it's whole. A run
+that's stopped while it saves, even by Ctrl-C, leaves that file behind, and it may be as large as
+the picture. Any older picture is unharmed. The file's name is a dot, the picture's name, 16 hex
+digits and `.saving~`, as in `.eye.svg.dec2fb50fdd0efc2.saving~`, and `ls -lA` shows it.
+
+The next save under the same name removes it. Or, when no run is saving there, do this in that
+folder:
+
+    $ rm .*.saving~
+
 ## A clock that tracks the wander
 A real receiver recovers its clock from the data, so it follows slow wander and fails on fast
 wander. The link above fails with a fixed clock, and passes with `--track`:
@@ -170,7 +181,7 @@ Three limits apply to every rule below:
 - The wander is smooth, and has the strength and period that were asked for. The jitter has the
   spread that was asked for, and the two add up to the nearest femtosecond.
 - The file holds what was drawn. A run that fails or is killed never leaves part of a picture under
-  the name that you gave.
+  the name that you gave. A script stops a real run, and finds and removes the hidden file as above.
 
 ## What's checked on every run
 - An option is in its range, and no edge moves by more than 2^63 fs. Otherwise the run is refused.
