@@ -81,7 +81,7 @@ test "slips are counted apart from violations, and an edge on a clock edge isn't
   })
 }
 
-test "a tracking clock follows slow wander, and starts locked to it" with scenarios {
+test "a tracking clock follows slow wander from its start" with scenarios {
   with_tool(() => {
     noise = "--jitter 4000 --wander 24000 --wander-period 200 --seed 1"
     expect report("--ui 100000 --setup 25000 --hold 20000 --bits 2000 {noise} --track 8") == [

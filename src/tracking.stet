@@ -186,6 +186,11 @@ fn starting_offset(link: Link, edges: [Edge], time_constant: TimeConstant) -> In
   Int(first.sum(edge => i128(link.shift_without_jitter(edge.bit))) / first.size)
 }
 
+spec fn mean_shift(edges: [Edge], link: Link) -> Int {
+  if edges.size == 0 { return 0 }
+  edges.sum(edge => edge.time - edge.bit * link.unit_interval) / edges.size
+}
+
 // The first edge is judged by the clock's start. Whatever the jitter, that's the mean of the shifts
 // that the first N edges would have with none, rounded toward zero.
 pub proof fn the_clock_starts_at_the_mean(link: Link, mask: Mask, time_constant: TimeConstant) {
@@ -203,6 +208,7 @@ pub proof fn the_clock_starts_at_the_mean(link: Link, mask: Mask, time_constant:
   }
 }
 
+// `calm` is the same edges with no jitter.
 proof fn shifts_add_up(edges: [Edge], calm: [Edge], link: Link) {
   require edges.size == calm.size
   require every at, edge in calm {
@@ -216,11 +222,6 @@ proof fn shifts_add_up(edges: [Edge], calm: [Edge], link: Link) {
   if edges.size > 0 {
     shifts_add_up(edges[..edges.size - 1], calm[..calm.size - 1], link)
   }
-}
-
-spec fn mean_shift(edges: [Edge], link: Link) -> Int {
-  if edges.size == 0 { return 0 }
-  edges.sum(edge => edge.time - edge.bit * link.unit_interval) / edges.size
 }
 
 // Returns the offset that each edge is judged by.
