@@ -199,8 +199,10 @@ test "a setting that's missing or makes no sense is refused" with scenarios {
     expect refusal("{valid} --wander -1") == "eye: --wander: can't be negative (see --help)"
     expect refusal("{valid} --wander-period 0")
       == "eye: --wander-period: has to be at least 1 (see --help)"
-    expect refusal("{valid} --jitter {Int.max_value()}")
-      == "eye: --jitter and --wander moved an edge by more than 2^63 fs"
+    for mask in [valid[..], "--ui 100 --setup 10 --hold 10"] {
+      expect refusal("{mask} --jitter {Int.max_value()}")
+        == "eye: --jitter and --wander moved an edge by more than 2^63 fs"
+    }
   })
 }
 
@@ -250,7 +252,7 @@ test "the same inputs and seed give the same picture" (seed: u64) with scenarios
   })
 }
 
-// Users save seeds, so the pictures in the next five tests should only ever change on purpose. If
+// Users save seeds, so the pictures in the next eight tests should only ever change on purpose. If
 // the signal in signal.tests is still the same, then only the drawing has changed.
 const known_picture: Str = embed "golden/noisy.svg"
 const readme: Str = embed "../README.md"
@@ -309,6 +311,60 @@ test "the defaults are those in README.md, and give the picture that they always
     svg = picture(mask)
     expect svg == picture("{mask} --bits 1000 --jitter 0 --wander 0 --wander-period 200 --seed 0")
     expect fingerprint(svg) == "9f36cf6d26bb2d2ece415b31a59ee267dfb0c1ef3f3e8cae6bed03e302c6c6d4"
+  })
+}
+
+test "windows that wrap or overlap give the report and the picture that they always have"
+    with scenarios {
+  with_tool(() => {
+    wrapping = "--ui 100 --setup 55 --hold 5 --bits 40 --jitter 6 --seed 2"
+    expect report(wrapping) == [
+      "Violations: 15 of 20 edges",
+      "Worst margin: -16 fs, inside the mask (bit 38, folded to 11 fs)",
+    ]
+    expect fingerprint(picture(wrapping))
+      == "6a2ed2264e38b249cbbf522bc2b5f29c39c23443867a3439effa2aec839707c4"
+
+    overlapping = "--ui 100 --setup 90 --hold 60 --bits 40 --jitter 10 --seed 5"
+    expect report(overlapping) == [
+      "Violations: 19 of 19 edges",
+      "Worst margin: -60 fs, inside the mask (bit 31, folded to 20 fs)",
+    ]
+    expect fingerprint(picture(overlapping))
+      == "cdb72b3a5c3700816eec695aaa6e39345477922c5a23969750da3878e63cbad1"
+  })
+}
+
+test "a thinned run with slips gives the report and the picture that it always has" with scenarios {
+  with_tool(() => {
+    arguments = "{ten_gigabits} --bits 400 --jitter 22000 --seed 6 --thin 20"
+    expect report(arguments) == [
+      "Violations: 42 of 204 edges",
+      "Worst margin: -21540 fs, inside the mask (bit 204, folded to 48460 fs)",
+      "Slips: 4 of 204 edges, 1 early and 3 late (first at bit 84)",
+    ]
+
+    svg = picture(arguments)
+    expect svg.contains(">Showing 59 of 204 edges (thin 20): 42 of 42 red, 17 of 162 blue<")
+    expect fingerprint(svg) == "5f6318950089d4897ab404aa73eeed017cc73c9ae8ad2ca094f1e7edc9784c79"
+  })
+}
+
+test "a run with every optional line gives the report and the picture that it always has"
+    with scenarios {
+  with_tool(() => {
+    noise = "--jitter 22000 --wander 15000 --seed 6"
+    arguments = "{ten_gigabits} --bits 400 {noise} --track 8 --thin 20"
+    expect report(arguments) == [
+      "Violations: 48 of 204 edges",
+      "Worst margin: -22475 fs, inside the mask (bit 84, folded to 47525 fs)",
+      "Slips: 6 of 204 edges, 2 early and 4 late (first at bit 100)",
+      "Tracking: offset -16018 to 19476 fs, leaving shifts of -56885 to 68994 fs",
+    ]
+
+    svg = picture(arguments)
+    expect svg.contains(">Showing 60 of 204 edges (thin 20): 48 of 48 red, 12 of 156 blue<")
+    expect fingerprint(svg) == "2f813ad0f1658cab8bafc557d97cda3749dc537ecd5abf8e270a01dd5b6ffa5d"
   })
 }
 
@@ -485,8 +541,9 @@ test "the number to thin to is a whole number, at least 1, and is in the help" w
 }
 
 test "there's no report if the picture can't be saved" with scenarios {
+  link = each(noisy, "--ui 100 --setup 10 --hold 10")
   with_tool(() => {
-    expect run_command("-o missing/eye.svg {noisy}") == CommandResult {
+    expect run_command("-o missing/eye.svg {link}") == CommandResult {
       exit_code: 1,
       stderr: "eye: the picture wasn't saved: \"missing/eye.svg\": no such file or folder\n",
     }
