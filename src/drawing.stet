@@ -4,6 +4,7 @@ part shift_plot
 import markup
 import ./axis { Axis }
 import ./eye { Eye }
+import ./report
 import ./signal { Edge, Link }
 import ./thinning { Thinned }
 import ./timing { Mask }
@@ -90,15 +91,14 @@ fn picture_height(measured: Eye) -> Int {
 
 // Begins the picture, and then the plot inside it, which clips whatever is drawn past its sides.
 fn opening(measured: Eye) -> Html {
-  report = measured.summary()
   height = picture_height(measured)
   """
     <svg xmlns="http://www.w3.org/2000/svg" width="960" height="{height}" viewBox="0 0 960 {height}" font-family="sans-serif" font-size="14" fill="{label_color}">
     <title>Eye diagram</title>
     <rect width="960" height="{height}" fill="#161d29"/>
-    <text x="{plot_left}" y="44" font-size="24" fill="#ffffff">{report[0]}</text>
-    <text x="{plot_left}" y="70">{report[1]}</text>
-    {slip_warning(measured, report)}{tracking_line(measured, report)}<svg x="{plot_left}" y="{plot_top(measured)}" width="{plot_width}" height="{plot_height}">
+    <text x="{plot_left}" y="44" font-size="24" fill="#ffffff">{report.violations_line(measured)}</text>
+    <text x="{plot_left}" y="70">{report.margin_line(measured)}</text>
+    {slip_warning(measured)}{tracking_line(measured)}<svg x="{plot_left}" y="{plot_top(measured)}" width="{plot_width}" height="{plot_height}">
     <rect width="{plot_width}" height="{plot_height}" fill="#090d14"/>
     <line y1="{high}" x2="{plot_width}" y2="{high}" stroke="{Ink.blue.color}" stroke-width="2"/>
     <line y1="{low}" x2="{plot_width}" y2="{low}" stroke="{Ink.blue.color}" stroke-width="2"/>
@@ -108,20 +108,19 @@ fn opening(measured: Eye) -> Html {
 
 // Shows the report's Slips line on a band, if it has one. The band stays above the mask's label,
 // which moves from side to side with the clock edge.
-fn slip_warning(measured: Eye, report: [Text]) -> Html {
-  if measured.slips is none { return "" }
+fn slip_warning(measured: Eye) -> Html {
+  line = report.slips_line(measured) else return ""
   """
     <rect x="{plot_left}" y="77" width="{plot_width}" height="19" fill="{slip_color}"/>
-    <text x="{plot_left + 6}" y="91" font-weight="bold" fill="#090d14">{report[2]}</text>
+    <text x="{plot_left + 6}" y="91" font-weight="bold" fill="#090d14">{line}</text>
 
     """
 }
 
 // Shows the report's Tracking line, if it has one. Its numbers may have over 20 digits each, and
 // then it's set smaller, to fit. No character of a wide font takes over 0.64 of the font's size.
-fn tracking_line(measured: Eye, report: [Text]) -> Html {
-  if measured.tracking is none { return "" }
-  line = report[report.size - 1]
+fn tracking_line(measured: Eye) -> Html {
+  line = report.tracking_line(measured) else return ""
   y = if measured.slips is none { 91 } else { 113 }
   size = min(14, plot_width * 100 / (64 * line.size))
   """

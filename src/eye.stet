@@ -1,8 +1,9 @@
 // Sorts a signal's edges into those that violate the mask and those that are clear of it, and
 // counts those that have slipped.
+import ./report
 import ./signal { Edge, Link }
 import ./thinning { Target, Thinned, sample_number }
-import ./timing { Cycle, Mask }
+import ./timing { Mask }
 import ./tracking { TimeConstant, Tracking }
 
 // The report and the drawing both read one of these, so they can't disagree about an edge.
@@ -124,7 +125,7 @@ fn count_slips(mask: Mask, edges: [Edge]) -> Slips? {
   if found.early + found.late == 0 { none } else { found }
 }
 
-spec fn has_slipped(mask: Mask, edge: Edge) -> Bool {
+pub spec fn has_slipped(mask: Mask, edge: Edge) -> Bool {
   mask.is_early(edge.bit, edge.time) or mask.is_late(edge.bit, edge.time)
 }
 
@@ -171,7 +172,7 @@ pub proof fn thinning_leaves_the_report_alone(
   claim (Eye.of_link(link, mask, track, thin) fails) == (Eye.of_link(link, mask, track) fails)
   claim if Eye.of_link(link, mask, track, thin) returns thinned
       and Eye.of_link(link, mask, track) returns whole {
-    thinned.summary() == whole.summary()
+    report.lines(thinned) == report.lines(whole)
   }
 }
 
@@ -196,81 +197,4 @@ pub fn Eye.worst(self) -> Edge? {
 
   candidates = if @violating.is_empty() { @clear[..] } else { @violating[..] }
   candidates.min_by(edge => (@mask.margin(edge.time), edge.bit))
-}
-
-// Returns the lines of the report.
-pub fn Eye.summary(self) -> List<Text> {
-  claim result.size
-    == 2 + (if @slips is none { 0 } else { 1 }) + (if @tracking is none { 0 } else { 1 })
-
-  // The count is that of the list that's drawn in red.
-  claim result[0].starts_with("Violations: {@violating.size} of {@clear.size + @violating.size} ")
-  claim if @worst() is some(worst) {
-    result[1].starts_with("Worst margin: {@mask.margin(worst.time)} fs, ")
-  }
-
-  claim if @slips is some(Slips { early, late, first_bit }) {
-    result[2].starts_with("Slips: {early + late} of {@clear.size + @violating.size} ")
-      and result[2].ends_with(", {early} early and {late} late (first at bit {first_bit})")
-  }
-
-  claim if @tracking is some(Tracking { offsets, shifts_left, .. }) {
-    result[result.size - 1]
-      == "Tracking: offset {offsets.least} to {offsets.greatest} fs, "
-        + "leaving shifts of {shifts_left.least} to {shifts_left.greatest} fs"
-  }
-
-  noun = if @edge_count() == 1 { "edge" } else { "edges" }
-  total = "{@edge_count()} {noun}"
-  var lines: List<Text> = ["Violations: {@violating.size} of {total}", @margin_line()]
-  if @slips is some(Slips { early, late, first_bit }) {
-    lines.push(
-      "Slips: {early + late} of {total}, {early} early and {late} late (first at bit {first_bit})"
-    )
-  }
-
-  if @tracking is some(Tracking { offsets, shifts_left, .. }) {
-    lines.push(
-      "Tracking: offset {offsets.least} to {offsets.greatest} fs, "
-        + "leaving shifts of {shifts_left.least} to {shifts_left.greatest} fs"
-    )
-  }
-
-  lines
-}
-
-// A link that would read a wrong bit never looks clean. If the report counts no violation and has
-// no Slips line, each edge comes after the previous bit's hold time and before its own setup time.
-pub proof fn clean_report_is_safe(mask: Mask, edges: [Edge], tracked_by: Tracking?) {
-  claim if Eye(mask, edges, tracked_by).summary() returns report
-      and report.size == (if tracked_by is none { 2 } else { 3 })
-      and report[0].starts_with("Violations: 0 of ") {
-    every edge in edges {
-      mask.clock_time(Cycle { number: edge.bit - 1 }) + mask.hold < edge.time
-        and edge.time < mask.clock_time(Cycle { number: edge.bit }) - mask.setup
-    }
-  }
-
-  // These keep the search short: such a report means that no edge violates the mask or has slipped.
-  if Eye(mask, edges, tracked_by) returns measured
-      and measured.summary() returns report
-      and report.size == (if tracked_by is none { 2 } else { 3 })
-      and report[0].starts_with("Violations: 0 of ") {
-    prove measured.violating.size == 0
-    prove every edge in edges { not mask.is_violated_at(edge.time) }
-    prove every edge in edges { not has_slipped(mask, edge) }
-  }
-}
-
-fn Eye.margin_line(self) -> Text {
-  worst = @worst() else return "Worst margin: none, since the data never changes"
-  margin = @mask.margin(worst.time)
-  position = timing.fold(worst.time, @mask.unit_interval)
-  "Worst margin: {margin} fs, {place(margin)} (bit {worst.bit}, folded to {position} fs)"
-}
-
-table place(margin: Int) -> Str {
-  0    => "exactly on the mask"
-  1..  => "clear of the mask"
-  else => "inside the mask"
 }

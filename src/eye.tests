@@ -2,26 +2,12 @@
 const typical = Mask { unit_interval: 100, setup: 20, hold: 10 }
 
 // Makes an eye in which bits 1, 2, 3 and so on have edges that are moved by these amounts.
-fn eye_of(shifts: [Int], thin: Target? = none) -> Eye {
+pub fn eye_of(shifts: [Int], thin: Target? = none) -> Eye {
   edges = List.filled_by(shifts.size, at => {
     Edge { bit: at + 1, time: i128(100 * (at + 1) + shifts[at]), is_rising: at % 2 == 0 }
   })
 
   Eye(typical, edges, thin: thin)
-}
-
-test "with no violations, the worst edge is the nearest on either side" {
-  expect eye_of([5, 20, -35]).summary() == [
-    "Violations: 0 of 3 edges",
-    "Worst margin: 5 fs, clear of the mask (bit 3, folded to 65 fs)",
-  ]
-}
-
-test "edges on the boundaries are counted, and the first wins a tie" {
-  expect eye_of([29, -40, 30, -39]).summary() == [
-    "Violations: 2 of 4 edges",
-    "Worst margin: 0 fs, exactly on the mask (bit 2, folded to 60 fs)",
-  ]
 }
 
 test "the lowest bit wins a tie, even if its edge is later in time and in the list" {
@@ -32,28 +18,6 @@ test "the lowest bit wins a tie, even if its edge is later in time and in the li
     Edge { bit: 3, time: i128(300 + position), is_rising: true },
   ]
   expect Eye(typical, edges).worst()?.bit == 1
-}
-
-test "the worst violation is the deepest" {
-  expect eye_of([31, 0, 244, -42]).summary() == [
-    "Violations: 3 of 4 edges",
-    "Worst margin: -14 fs, inside the mask (bit 3, folded to 44 fs)",
-    "Slips: 1 of 4 edges, 0 early and 1 late (first at bit 3)",
-  ]
-}
-
-test "a signal may have one edge, or none" {
-  expect eye_of([0]).summary()[0] == "Violations: 0 of 1 edge"
-  expect eye_of([]).summary()
-    == ["Violations: 0 of 0 edges", "Worst margin: none, since the data never changes"]
-}
-
-test "an edge may be a slip, a violation, both or neither" {
-  expect eye_of([0, 50, 51, -100, -50, 1000]).summary() == [
-    "Violations: 3 of 6 edges",
-    "Worst margin: -10 fs, inside the mask (bit 2, folded to 50 fs)",
-    "Slips: 3 of 6 edges, 1 early and 2 late (first at bit 3)",
-  ]
 }
 
 test "the first slip has the lowest bit, even if its edge is later in time and in the list" {

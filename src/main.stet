@@ -3,6 +3,7 @@ import cli
 import io
 import ./drawing
 import ./eye { Eye }
+import ./report
 import ./signal { BitCount, Link, Period }
 import ./thinning { Target }
 import ./timing { Length, Mask, UnitInterval }
@@ -70,14 +71,14 @@ fn main() -> u8 {
   // The report is printed only once the picture is saved, and is of the eye that was drawn.
   claim before Console.print(line) {
     io.save_with returned _ and any drawing.draw(drawn, _, _) returned _ {
-      drawn.summary().get(Console.print.calls.size) == line
+      report.lines(drawn).get(Console.print.calls.size) == line
     }
   }
 
   // Unless it only gave help, a run that exits with 0 has printed every line.
   claim if result == 0 {
     cli.read failed _ or any drawing.draw(drawn, _, _) returned _ {
-      Console.print.calls.size == drawn.summary().size
+      Console.print.calls.size == report.lines(drawn).size
     }
   }
 
@@ -92,6 +93,6 @@ fn main() -> u8 {
     return io.report(1, "eye: the picture wasn't saved: {e}")
   }
 
-  for line in measured.summary() { Console.print(line) }
+  for line in report.lines(measured) { Console.print(line) }
   0
 }
