@@ -1,5 +1,5 @@
 // Draws an eye diagram as SVG. Red is kept for violating edges, with one element for each.
-part shift_plot
+part layout, shift_plot
 
 import markup
 import ./axis { Axis }
@@ -32,16 +32,18 @@ table Ink | color: Str {
 
 // Passes the picture to `add` a piece at a time, so that a large one is never held in memory.
 pub fn draw<E>(measured: Eye, link: Link, add: fn([u8]) fails E) {
-  add(opening(measured).xml())
+  layout = Layout(measured, link)
+  add(opening(measured, layout).xml())
   draw_edges(measured.drawn_clear(), :blue, measured.mask, add)
   add(mask_overlay(measured.mask).xml())
   draw_edges(measured.violating, :red, measured.mask, add)
-  add(closing(measured, link).xml())
+  add(closing(measured, link, layout).xml())
 }
 
 // Returns every piece that `draw` passes on. Only tests call this, but its claims are about `draw`,
 // which can't describe what it gives to a callback.
 pub fn pieces(measured: Eye, link: Link) -> List<List<u8>> {
+  spec layout = Layout(measured, link)
   spec mask = measured.mask
   spec blue = measured.drawn_clear()
   spec first_blue = 2
@@ -64,9 +66,9 @@ pub fn pieces(measured: Eye, link: Link) -> List<List<u8>> {
   claim result[after_red] == group_closing.bytes
 
   // These are the only other pieces.
-  claim result[0] == opening(measured).xml().bytes
+  claim result[0] == opening(measured, layout).xml().bytes
   claim result[after_blue + 1] == mask_overlay(mask).xml().bytes
-  claim result[after_red + 1] == closing(measured, link).xml().bytes
+  claim result[after_red + 1] == closing(measured, link, layout).xml().bytes
   claim result.size == after_red + 2
 
   var passed = List<List<u8>>()
@@ -75,30 +77,16 @@ pub fn pieces(measured: Eye, link: Link) -> List<List<u8>> {
   passed
 }
 
-// The Tracking line needs one more row above the plot.
-fn plot_top(measured: Eye) -> Int {
-  if measured.tracking is none { 120 } else { 144 }
-}
-
-// The Showing line needs one more row, unless it can use the gap above the second plot.
-fn picture_height(measured: Eye) -> Int {
-  if measured.tracking is none {
-    return if measured.thinned is none { 660 } else { 678 }
-  }
-
-  plot_top(measured) + shift_plot_top + shift_plot_height + 66
-}
-
 // Begins the picture, and then the plot inside it, which clips whatever is drawn past its sides.
-fn opening(measured: Eye) -> Html {
-  height = picture_height(measured)
+fn opening(measured: Eye, layout: Layout) -> Html {
+  height = layout.height
   """
     <svg xmlns="http://www.w3.org/2000/svg" width="960" height="{height}" viewBox="0 0 960 {height}" font-family="sans-serif" font-size="14" fill="{label_color}">
     <title>Eye diagram</title>
     <rect width="960" height="{height}" fill="#161d29"/>
-    <text x="{plot_left}" y="44" font-size="24" fill="#ffffff">{report.violations_line(measured)}</text>
-    <text x="{plot_left}" y="70">{report.margin_line(measured)}</text>
-    {slip_warning(measured)}{tracking_line(measured)}<svg x="{plot_left}" y="{plot_top(measured)}" width="{plot_width}" height="{plot_height}">
+    <text x="{plot_left}" y="{violations_baseline}" font-size="24" fill="#ffffff">{report.violations_line(measured)}</text>
+    <text x="{plot_left}" y="{margin_baseline}">{report.margin_line(measured)}</text>
+    {slips_band(layout)}{tracking_text(layout)}<svg x="{plot_left}" y="{layout.plot_top}" width="{plot_width}" height="{plot_height}">
     <rect width="{plot_width}" height="{plot_height}" fill="#090d14"/>
     <line y1="{high}" x2="{plot_width}" y2="{high}" stroke="{Ink.blue.color}" stroke-width="2"/>
     <line y1="{low}" x2="{plot_width}" y2="{low}" stroke="{Ink.blue.color}" stroke-width="2"/>
@@ -108,33 +96,32 @@ fn opening(measured: Eye) -> Html {
 
 // Shows the report's Slips line on a band, if it has one. The band stays above the mask's label,
 // which moves from side to side with the clock edge.
-fn slip_warning(measured: Eye) -> Html {
-  line = report.slips_line(measured) else return ""
+fn slips_band(layout: Layout) -> Html {
+  Row { line, baseline } = layout.slips else return ""
   """
-    <rect x="{plot_left}" y="77" width="{plot_width}" height="19" fill="{slip_color}"/>
-    <text x="{plot_left + 6}" y="91" font-weight="bold" fill="#090d14">{line}</text>
+    <rect x="{plot_left}" y="{baseline - 14}" width="{plot_width}" height="19" fill="{slip_color}"/>
+    <text x="{plot_left + 6}" y="{baseline}" font-weight="bold" fill="#090d14">{line}</text>
 
     """
 }
 
 // Shows the report's Tracking line, if it has one. Its numbers may have over 20 digits each, and
 // then it's set smaller, to fit. No character of a wide font takes over 0.64 of the font's size.
-fn tracking_line(measured: Eye) -> Html {
-  line = report.tracking_line(measured) else return ""
-  y = if measured.slips is none { 91 } else { 113 }
+fn tracking_text(layout: Layout) -> Html {
+  Row { line, baseline } = layout.tracking else return ""
   size = min(14, plot_width * 100 / (64 * line.size))
   """
-    <text x="{plot_left}" y="{y}" font-size="{size}">{line}</text>
+    <text x="{plot_left}" y="{baseline}" font-size="{size}">{line}</text>
 
     """
 }
 
 // Ends the plot, labels it and ends the picture.
-fn closing(measured: Eye, link: Link) -> Html {
+fn closing(measured: Eye, link: Link, layout: Layout) -> Html {
   """
     </svg>
-    <g transform="translate({plot_left} {plot_top(measured)})">
-    {axes(measured)}{worst_ring(measured)}{caption(measured.mask, link)}{tracking_caption(measured)}{thinning_caption(measured)}{shift_plot(measured, link)}</g>
+    <g transform="translate({plot_left} {layout.plot_top})">
+    {axes(measured)}{worst_ring(measured)}{caption(layout)}{shift_plot(measured, link)}</g>
     </svg>
 
     """
@@ -218,14 +205,14 @@ fn axes(measured: Eye) -> Html {
     x = plot_width * tenth / 10
     ticks.push("""
       <line x1="{x}" y1="{plot_height}" x2="{x}" y2="{plot_height + 6}" stroke="{label_color}"/>
-      <text x="{x}" y="{plot_height + 22}" text-anchor="middle">{F64(tenth) / 10.0}</text>
+      <text x="{x}" y="{plot_height + tick_label_drop}" text-anchor="middle">{F64(tenth) / 10.0}</text>
 
       """)
   }
 
   which_clock = if measured.tracking is none { "" } else { ", on the tracking clock" }
   """
-    {ticks}<text x="{plot_width / 2}" y="{plot_height + 46}" text-anchor="middle">Position in the unit interval of {mask.unit_interval} fs{which_clock}</text>
+    {ticks}<text x="{plot_width / 2}" y="{plot_height + axis_title_drop}" text-anchor="middle">Position in the unit interval of {mask.unit_interval} fs{which_clock}</text>
     <text x="{clock_label_x(mask).to_fixed(2)}" y="-10" text-anchor="middle" fill="{mask_color}">setup ‹ clock edge › hold</text>
     <text x="-8" y="{high + 5}" text-anchor="end">high</text>
     <text x="-8" y="{threshold + 5}" text-anchor="end">50%</text>
@@ -247,31 +234,39 @@ fn worst_ring(measured: Eye) -> Html {
     """
 }
 
-// Says how to read the picture, and gives the settings that would make it again.
-fn caption(mask: Mask, link: Link) -> Html {
-  """
-    <text y="{plot_height + 80}">An edge is red if it crosses 50% inside the yellow mask or on its boundary. The ring marks the worst edge.</text>
-    <text y="{plot_height + 102}" font-size="12">setup {mask.setup} fs · hold {mask.hold} fs · bits {link.bits} · seed {link.seed}</text>
-    <text y="{plot_height + 120}" font-size="12">jitter {link.jitter} fs RMS · wander up to {link.wander} fs · wander period {link.wander_period} bits</text>
+// Says how to read the picture, and gives its settings.
+fn caption(layout: Layout) -> Html {
+  var rows = List<Html>()
+  for row, line in layout.settings {
+    rows.push("""
+      <text y="{settings_baseline(row)}" font-size="12">{line}</text>
 
+      """)
+  }
+
+  """
+    <text y="{legend_baseline}">An edge is red if it crosses 50% inside the yellow mask or on its boundary. The ring marks the worst edge.</text>
+    {rows}
     """
 }
 
-fn tracking_caption(measured: Eye) -> Html {
-  Tracking { time_constant, .. } = measured.tracking else return ""
-  """
-    <text y="{plot_height + 138}" font-size="12">track {time_constant} (the time constant of the clock's loop, in edges)</text>
+// Returns the settings that would make the picture again, with a line for each row.
+fn settings_lines(measured: Eye, link: Link) -> List<Html> {
+  // The layout has room for no more above the second plot.
+  claim result.size <= most_settings_rows
 
-    """
-}
+  mask = measured.mask
+  var lines: List<Html> = [
+    "setup {mask.setup} fs · hold {mask.hold} fs · bits {link.bits} · seed {link.seed}",
+    "jitter {link.jitter} fs RMS · wander up to {link.wander} fs · wander period {link.wander_period} bits",
+  ]
 
-fn thinning_caption(measured: Eye) -> Html {
-  line = showing_line(measured) else return ""
-  y = plot_height + if measured.tracking is none { 138 } else { 156 }
-  """
-    <text y="{y}" font-size="12">{line}</text>
+  if measured.tracking is some(Tracking { time_constant, .. }) {
+    lines.push("track {time_constant} (the time constant of the clock's loop, in edges)")
+  }
 
-    """
+  if showing_line(measured) is some(line) { lines.push("{line}") }
+  lines
 }
 
 // Returns none if no edge was left out.

@@ -36,3 +36,22 @@ test "the ring is around the worst edge, if there is one" {
   expect worst_ring(Eye(typical, edges)).text().contains(`cx="200.00" cy="200"`)
   expect worst_ring(Eye(typical, [])).text() == ""
 }
+
+test "each optional line moves what's under it, unless room was left for it" {
+  // Each case has the Tracking line's baseline, the eye's top and the picture's height.
+  (jitter, time_constant, thin, places): (Int, Int?, Int?, (Int?, Int, Int)) = each(
+    (0, none, none, (none, 120, 660)),
+    (30, none, none, (none, 120, 660)),
+    (0, none, 1, (none, 120, 678)),
+    (30, none, 1, (none, 120, 678)),
+    (0, 8, none, (91, 144, 1070)),
+    (0, 8, 1, (91, 144, 1070)),
+    (30, 8, none, (113, 144, 1070)),
+    (30, 8, 1, (113, 144, 1070)),
+  )
+
+  link = Link { unit_interval: 100, bits: 200, jitter, wander: 0, wander_period: 1, seed: 0 }
+  layout = Layout(Eye.of_link(link, typical, time_constant, thin), link)
+  expect layout.slips?.baseline == if jitter == 0 { none } else { 91 }
+  expect (layout.tracking?.baseline, layout.plot_top, layout.height) == places
+}

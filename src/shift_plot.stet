@@ -2,8 +2,6 @@
 // It's drawn from the columns, one to a pixel, so its size doesn't grow with the bits.
 part of drawing
 
-// From the top of the eye.
-const shift_plot_top = plot_height + 200
 const shift_plot_height = 260
 
 // The scale stops this far inside the top and the bottom, so that marks at its ends stay inside.
@@ -93,13 +91,13 @@ fn bit_ticks(bits: Int) -> Html {
     x = (F64(plot_width) * scale.fraction(tick)).to_fixed(2)
     ticks.push("""
       <line x1="{x}" y1="{shift_plot_height}" x2="{x}" y2="{shift_plot_height + 6}" stroke="{label_color}"/>
-      <text x="{x}" y="{shift_plot_height + 22}" font-size="12" text-anchor="middle">{tick}</text>
+      <text x="{x}" y="{shift_plot_height + tick_label_drop}" font-size="12" text-anchor="middle">{tick}</text>
 
       """)
   }
 
   """
-    {ticks}<text x="{plot_width / 2}" y="{shift_plot_height + 46}" text-anchor="middle">Bit number</text>
+    {ticks}<text x="{plot_width / 2}" y="{shift_plot_height + axis_title_drop}" text-anchor="middle">Bit number</text>
 
     """
 }
