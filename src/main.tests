@@ -1,17 +1,46 @@
 // These tests run the real main on a simulated machine.
-import codec
-import sha256
 import server/scenarios { CommandResult, check_all_or_nothing, read_file, run_command }
 import ./read_back { Curve }
 import ./signal { Edge }
 
-fn with_tool(scene: fn()) { scenarios.run(main, autostart: false, scene) }
+pub const ten_gigabits = "--ui 100000 --setup 25000 --hold 20000"
+const noisy = "--ui 1000 --setup 250 --hold 200 --bits 200 --jitter 40 --wander 250"
+
+// Every edge is about 0.9 unit intervals late, and so folds to a position that's clear of the mask.
+const all_late =
+  "--ui 100000 --setup 10000 --hold 10000 --wander 150000 --wander-period 100000 --seed 4"
+
+// Halfway through, the clock lets go and locks onto the neighboring bit.
+const outrun = "--ui 100000 --setup 20000 --hold 20000 --bits 4000 --jitter 3000 --wander 40000 "
+  + "--wander-period 50 --seed 1 --track 8"
+
+pub fn with_tool(scene: fn()) { scenarios.run(main, autostart: false, scene) }
+
+// Each of the next three runs the tool once, with eye.svg as its picture.
+pub fn report(arguments: Str) -> List<Text> {
+  outcome = run_command("-o eye.svg {arguments}")
+  expect outcome.exit_code == 0 and outcome.stderr == ""
+  outcome.stdout.lines().map(line => "{line}")
+}
+
+pub fn picture(arguments: Str) -> Text {
+  expect run_command("-o eye.svg {arguments}").exit_code == 0
+  saved_picture()
+}
 
 fn refusal(arguments: Str) -> Text {
   outcome = run_command("-o eye.svg {arguments}")
   expect outcome.exit_code == 2 and outcome.stdout == ""
   expect read_file("eye.svg") is none
   outcome.stderr.lines()[0]
+}
+
+pub fn saved_picture() -> Text { read_file("eye.svg") else panic("the picture wasn't saved") }
+
+fn edges_in(svg: Str) -> Int { svg.count("<path d=") }
+
+fn second_plot(svg: Str) -> Str {
+  svg.cut_text(`<g id="shift-plot"`).1 else panic("there's no second plot")
 }
 
 test "ideal edges are all clear of the mask, or all exactly on it" with scenarios {
@@ -33,16 +62,6 @@ test "ideal edges are all clear of the mask, or all exactly on it" with scenario
     }
   })
 }
-
-fn report(arguments: Str) -> List<Text> {
-  outcome = run_command("-o eye.svg {arguments}")
-  expect outcome.exit_code == 0 and outcome.stderr == ""
-  outcome.stdout.lines().map(line => "{line}")
-}
-
-// Every edge is about 0.9 unit intervals late, and so folds to a position that's clear of the mask.
-const all_late =
-  "--ui 100000 --setup 10000 --hold 10000 --wander 150000 --wander-period 100000 --seed 4"
 
 test "slips are reported, even if the eye is wide open" with scenarios {
   with_tool(() => {
@@ -84,7 +103,7 @@ test "slips are counted apart from violations, and an edge on a clock edge isn't
 test "a tracking clock follows slow wander from its start" with scenarios {
   with_tool(() => {
     noise = "--jitter 4000 --wander 24000 --wander-period 200 --seed 1"
-    expect report("--ui 100000 --setup 25000 --hold 20000 --bits 2000 {noise} --track 8") == [
+    expect report("{ten_gigabits} --bits 2000 {noise} --track 8") == [
       "Violations: 0 of 1004 edges",
       "Worst margin: 2752 fs, clear of the mask (bit 593, folded to 22248 fs)",
       "Tracking: offset -23389 to 20283 fs, leaving shifts of -16723 to 22248 fs",
@@ -131,10 +150,6 @@ test "a tracking clock starts from the first N edges, or from all if there are f
     ]
   })
 }
-
-// Halfway through, the clock lets go and locks onto the neighboring bit.
-const outrun = "--ui 100000 --setup 20000 --hold 20000 --bits 4000 --jitter 3000 --wander 40000 "
-  + "--wander-period 50 --seed 1 --track 8"
 
 test "a tracking clock that's outrun has slips, which are reported before it" with scenarios {
   with_tool(() => {
@@ -237,134 +252,11 @@ test "the wander's period may be longer than the most bits" with scenarios {
   })
 }
 
-const noisy = "--ui 1000 --setup 250 --hold 200 --bits 200 --jitter 40 --wander 250"
-
-fn picture(arguments: Str) -> Text {
-  expect run_command("-o eye.svg {arguments}").exit_code == 0
-  read_file("eye.svg") else panic("the picture wasn't saved")
-}
-
 test "the same inputs and seed give the same picture" (seed: u64) with scenarios {
   with_tool(() => {
     first = picture("{noisy} --seed {seed}")
     expect picture("{noisy} --seed {seed +% 1}") != first
     expect picture("{noisy} --seed {seed}") == first
-  })
-}
-
-// Users save seeds, so the pictures in the next eight tests should only ever change on purpose. If
-// the signal in signal.tests is still the same, then only the drawing has changed.
-const known_picture: Str = embed "golden/noisy.svg"
-const readme: Str = embed "../README.md"
-
-fn fingerprint(svg: Str) -> Text { codec.hex(sha256.sha256(svg)) }
-
-test "a saved seed gives the picture that it always has" with scenarios {
-  with_tool(() => {
-    noise = "--jitter 60 --wander 400 --wander-period 20 --seed 7"
-    expect picture("--ui 1000 --setup 120 --hold 200 --bits 60 {noise}") == known_picture
-  })
-}
-
-test "README.md's example gives its report, and the picture that it always has" with scenarios {
-  (_, some(example)) = readme.cut_text("$ out/eye ") else panic("README.md has an example")
-  [command, more_options, count, margin, ..] = example.lines() else panic("it has four lines")
-  with_tool(() => {
-    expect run_command("{command.trim_suffix(`\`)}{more_options.trim()}")
-      == CommandResult { stdout: "{count.trim()}\n{margin.trim()}\n" }
-    expect fingerprint(read_file("eye.svg") else panic("the picture wasn't saved"))
-      == "21fe37a4b7678de4e543dae1d1f79507b04c5473ede5c0d90769134b28505181"
-  })
-}
-
-test "README.md's long run is thinned, and gives the picture that it always has" with scenarios {
-  set_time_limit(120s)
-  [_, _, thinned, _] = readme.split_text("$ out/eye ").list() else panic("it has three examples")
-  [command, more_options, count, margin, ..] = thinned.lines() else panic("it has four lines")
-  with_tool(() => {
-    expect run_command("{command.trim_suffix(`\`)}{more_options.trim()}")
-      == CommandResult { stdout: "{count.trim()}\n{margin.trim()}\n" }
-    expect fingerprint(read_file("eye.svg") else panic("the picture wasn't saved"))
-      == "a2ddc61464093c6a63c15e10dfc326aa377eeeb477e67a8a8d226d3a0d19c983"
-  })
-}
-
-test "README.md's link passes with tracking, and gives the picture that it always has"
-    with scenarios {
-  [_, fixed, _, tracked] =
-    readme.split_text("$ out/eye ").list() else panic("it has three examples")
-  [command, more_options, count, margin, ranges, ..] =
-    tracked.lines() else panic("it has five lines")
-  expect fixed.starts_with("{command}\n{more_options.replace(" --track 8", "")}\n")
-  with_tool(() => {
-    expect run_command("{command.trim_suffix(`\`)}{more_options.trim()}")
-      == CommandResult { stdout: "{count.trim()}\n{margin.trim()}\n{ranges.trim()}\n" }
-    expect fingerprint(read_file("eye.svg") else panic("the picture wasn't saved"))
-      == "10d3c7bc332e4aaccaf937016a5ae680cccd367b23b8751a2e776d5917102bc3"
-  })
-}
-
-test "the defaults are those in README.md, and give the picture that they always have"
-    with scenarios {
-  with_tool(() => {
-    mask = "--ui 100000 --setup 25000 --hold 20000"
-    svg = picture(mask)
-    expect svg == picture("{mask} --bits 1000 --jitter 0 --wander 0 --wander-period 200 --seed 0")
-    expect fingerprint(svg) == "9f36cf6d26bb2d2ece415b31a59ee267dfb0c1ef3f3e8cae6bed03e302c6c6d4"
-  })
-}
-
-test "windows that wrap or overlap give the report and the picture that they always have"
-    with scenarios {
-  with_tool(() => {
-    wrapping = "--ui 100 --setup 55 --hold 5 --bits 40 --jitter 6 --seed 2"
-    expect report(wrapping) == [
-      "Violations: 15 of 20 edges",
-      "Worst margin: -16 fs, inside the mask (bit 38, folded to 11 fs)",
-    ]
-    expect fingerprint(picture(wrapping))
-      == "6a2ed2264e38b249cbbf522bc2b5f29c39c23443867a3439effa2aec839707c4"
-
-    overlapping = "--ui 100 --setup 90 --hold 60 --bits 40 --jitter 10 --seed 5"
-    expect report(overlapping) == [
-      "Violations: 19 of 19 edges",
-      "Worst margin: -60 fs, inside the mask (bit 31, folded to 20 fs)",
-    ]
-    expect fingerprint(picture(overlapping))
-      == "cdb72b3a5c3700816eec695aaa6e39345477922c5a23969750da3878e63cbad1"
-  })
-}
-
-test "a thinned run with slips gives the report and the picture that it always has" with scenarios {
-  with_tool(() => {
-    arguments = "{ten_gigabits} --bits 400 --jitter 22000 --seed 6 --thin 20"
-    expect report(arguments) == [
-      "Violations: 42 of 204 edges",
-      "Worst margin: -21540 fs, inside the mask (bit 204, folded to 48460 fs)",
-      "Slips: 4 of 204 edges, 1 early and 3 late (first at bit 84)",
-    ]
-
-    svg = picture(arguments)
-    expect svg.contains(">Showing 59 of 204 edges (thin 20): 42 of 42 red, 17 of 162 blue<")
-    expect fingerprint(svg) == "5f6318950089d4897ab404aa73eeed017cc73c9ae8ad2ca094f1e7edc9784c79"
-  })
-}
-
-test "a run with every optional line gives the report and the picture that it always has"
-    with scenarios {
-  with_tool(() => {
-    noise = "--jitter 22000 --wander 15000 --seed 6"
-    arguments = "{ten_gigabits} --bits 400 {noise} --track 8 --thin 20"
-    expect report(arguments) == [
-      "Violations: 48 of 204 edges",
-      "Worst margin: -22475 fs, inside the mask (bit 84, folded to 47525 fs)",
-      "Slips: 6 of 204 edges, 2 early and 4 late (first at bit 100)",
-      "Tracking: offset -16018 to 19476 fs, leaving shifts of -56885 to 68994 fs",
-    ]
-
-    svg = picture(arguments)
-    expect svg.contains(">Showing 60 of 204 edges (thin 20): 48 of 48 red, 12 of 156 blue<")
-    expect fingerprint(svg) == "2f813ad0f1658cab8bafc557d97cda3749dc537ecd5abf8e270a01dd5b6ffa5d"
   })
 }
 
@@ -410,10 +302,6 @@ test "with tracking, the picture gives N, and says which clock its positions are
   })
 }
 
-const ten_gigabits = "--ui 100000 --setup 25000 --hold 20000"
-
-fn edges_in(svg: Str) -> Int { svg.count("<path d=") }
-
 test "thinning a million bits gives their whole report, and a small picture" with scenarios {
   set_time_limit(120s)
   with_tool(() => {
@@ -423,7 +311,7 @@ test "thinning a million bits gives their whole report, and a small picture" wit
       "Worst margin: 7459 fs, clear of the mask (bit 505551, folded to 17541 fs)",
     ]
 
-    svg = read_file("eye.svg") else panic("the picture wasn't saved")
+    svg = saved_picture()
     expect edges_in(svg) == 2001
     expect svg.count(">Showing 2001 of 500822 edges (thin 2000)<") == 1
     expect svg.size < 200_000
@@ -439,16 +327,12 @@ test "a failing link's thinned picture says how much of each color it shows" wit
       "Slips: 15 of 500306 edges, 11 early and 4 late (first at bit 45884)",
     ]
 
-    svg = read_file("eye.svg") else panic("the picture wasn't saved")
+    svg = saved_picture()
     expect edges_in(svg) == 131551
 
     colors = "130094 of 130094 red, 1457 of 370212 blue"
     expect svg.count(">Showing 131551 of 500306 edges (thin 2000): {colors}<") == 1
   })
-}
-
-fn second_plot(svg: Str) -> Str {
-  svg.cut_text(`<g id="shift-plot"`).1 else panic("there's no second plot")
 }
 
 test "with tracking, thinning leaves the report and the second plot whole" with scenarios {
@@ -461,7 +345,7 @@ test "with tracking, thinning leaves the report and the second plot whole" with 
       "Tracking: offset -27882 to 26760 fs, leaving shifts of -18339 to 18747 fs",
     ]
 
-    svg = read_file("eye.svg") else panic("the picture wasn't saved")
+    svg = saved_picture()
     expect edges_in(svg) == 1001
     expect svg.count(">Showing 1001 of 24943 edges (thin 1000)<") == 1
     expect second_plot(svg) == second_plot(picture(arguments))
@@ -795,7 +679,7 @@ fn expect_model(
         + last_line,
     }
 
-    svg = read_file("eye.svg") else panic("the picture wasn't saved")
+    svg = saved_picture()
     drawn = read_back.picture(svg, unit_interval)
     expect drawn.red == red
     expect drawn.blue == blue
