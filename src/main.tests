@@ -1,7 +1,7 @@
-// These tests run the real main on a simulated machine.
+// The command's examples, which run the real main on a simulated machine. pinned_pictures.tests and
+// generated_runs.tests run it too, with the helpers that are here.
 import server/scenarios { CommandResult, check_all_or_nothing, read_file, run_command }
-import ./read_back { Curve }
-import ./signal { Edge }
+import ./read_back
 
 pub const ten_gigabits = "--ui 100000 --setup 25000 --hold 20000"
 const noisy = "--ui 1000 --setup 250 --hold 200 --bits 200 --jitter 40 --wander 250"
@@ -449,314 +449,4 @@ test "a picture replaces a longer one, but a refused run leaves it alone" with s
 
 test "whatever fails, the picture is saved whole or not at all" with scenarios {
   with_tool(() => check_all_or_nothing("-o eye.svg {noisy}"))
-}
-
-// With so few femtoseconds, edges often land on a boundary, and windows often wrap or overlap.
-type Few = Int where 0 <= it <= 12
-
-// Works out a margin from the spec's words, by trying every clock edge that's anywhere near.
-fn slow_margin(time: Int, unit_interval: Int, setup: Int, hold: Int) -> Int {
-  var least = Int.max_value()
-  for cycle in time / unit_interval - 20..=time / unit_interval + 20 {
-    clock = cycle * unit_interval + unit_interval / 2
-    to_boundary = min((time - (clock - setup)).abs(), (time - (clock + hold)).abs())
-    is_inside = clock - setup <= time <= clock + hold
-    least = min(least, if is_inside { -to_boundary } else { to_boundary })
-  }
-
-  least
-}
-
-fn slow_fold(time: Int, unit_interval: Int) -> Int {
-  var position = time
-  while position < 0 { position += unit_interval }
-  while position >= unit_interval { position -= unit_interval }
-  position
-}
-
-// Works out the Slips line from the rule's words, by ticking the clock once for each bit.
-fn slow_slip_line(link: Link, edges: [Edge]) -> Text {
-  var clocks: List<Int> = [link.unit_interval / 2]
-  while clocks.size < link.bits { clocks.push(clocks[clocks.size - 1] + link.unit_interval) }
-
-  early = edges.filter(edge => edge.time < clocks[edge.bit - 1])
-  late = edges.filter(edge => edge.time > clocks[edge.bit])
-  first = (early + late).map(edge => edge.bit).min() else return ""
-  count = "{early.size + late.size} of {edges.size} edges"
-  "Slips: {count}, {early.size} early and {late.size} late (first at bit {first})\n"
-}
-
-// Works out each edge's offset from the rule's words, by adding up all the earlier errors afresh.
-fn slow_offsets(link: Link, time_constant: Int) -> List<Int> {
-  unit_interval = link.unit_interval
-  var total = 0, count = 0
-  for edge in Link { ..link, jitter: 0 }.edges() {
-    if count == time_constant { break }
-    total += Int(edge.time) - edge.bit * unit_interval
-    count += 1
-  }
-
-  if count == 0 { return [] }
-  start = total.sign() * total.abs().floor_div(count)
-  var offsets = List<Int>(), errors = List<Int>()
-  for edge in link.edges() {
-    offset = start + errors.sum().sign() * errors.sum().abs().floor_div(time_constant)
-    offsets.push(offset)
-    position = slow_fold(Int(edge.time) - offset, unit_interval)
-    if position < unit_interval / 2 { errors.push(position) }
-    if position > unit_interval / 2 { errors.push(position - unit_interval) }
-  }
-
-  offsets
-}
-
-fn slow_range(values: [Int]) -> Text { "{values.min() else 0} to {values.max() else 0} fs" }
-
-// An edge repeats in every unit interval, and the plot shows each copy that reaches into it. A
-// curve reaches 110/800 of a unit interval to each side.
-fn slow_curves(position: Int, is_rising: Bool, unit_interval: Int) -> List<Curve> {
-  [position - unit_interval, position, position + unit_interval]
-    .filter(crossing => -110 * unit_interval < 800 * crossing < (800 + 110) * unit_interval)
-    .map(crossing => Curve { crossing, is_rising })
-}
-
-// Tries each half femtosecond, so that a mask can't be too wide or too narrow between whole ones.
-fn expect_mask(drawn: read_back.Picture, unit_interval: Int, setup: Int, hold: Int) {
-  clock = unit_interval / 2
-  expect drawn.clock_lines == [clock]
-  expect drawn.mask.all(((from, to)) => 0 <= from <= to <= unit_interval)
-  for half in 0..2 * unit_interval {
-    var is_in_window = false
-    for cycle in -20..=20 {
-      tick = cycle * unit_interval + clock
-      if 2 * (tick - setup) <= half <= 2 * (tick + hold) { is_in_window = true }
-    }
-
-    layers = drawn.mask.count(((from, to)) => 2 * from <= half <= 2 * to)
-    expect layers == if is_in_window { 1 } else { 0 }
-  }
-}
-
-test "every small mask is drawn over its windows, whether it wraps, fills the plot or has no width" {
-  unit_interval = each(1..=8)
-  for setup in 0..=9 {
-    for hold in 0..=9 {
-      link = Link { unit_interval, bits: 1, jitter: 0, wander: 0, wander_period: 1, seed: 0 }
-      svg = drawing.pieces(Eye(Mask { unit_interval, setup, hold }, []), link).join("")
-      drawn = read_back.picture(svg.utf8() else panic("it's text"), unit_interval)
-      expect_mask(drawn, unit_interval, setup, hold)
-      expect drawn.rings.is_empty()
-    }
-  }
-}
-
-test "the report and the picture match a slow model" (
-  half_interval: Few,
-  is_odd: Bool,
-  setup: Few,
-  hold: Few,
-  jitter: Few,
-  wander: Few,
-  seed: u64,
-) with scenarios {
-  unit_interval = 2 * half_interval + if is_odd { 1 } else { 2 }
-  link = Link { unit_interval, bits: 80, jitter, wander, wander_period: 15, seed }
-  expect_model(link, setup, hold, link.edges(), option: "", last_line: "")
-}
-
-test "with tracking, the report and the picture match a slow model" (
-  half_interval: Few,
-  is_odd: Bool,
-  setup: Few,
-  hold: Few,
-  jitter: Few,
-  wander: Few,
-  slowness: Few,
-  seed: u64,
-) with scenarios {
-  unit_interval = 2 * half_interval + if is_odd { 1 } else { 2 }
-  link = Link { unit_interval, bits: 80, jitter, wander, wander_period: 15, seed }
-  expect_tracked_model(link, setup, hold, slowness + 1)
-}
-
-// There are about 40 edges, so this is sometimes more than enough for all of them.
-type FewEdges = Int where 1 <= it <= 50
-
-// The unit interval is long enough that there are usually clear edges to leave out.
-test "with thinning, the report and the picture match a slow model" (
-  setup: Few,
-  hold: Few,
-  jitter: Few,
-  wander: Few,
-  slowness: Few?,
-  thin: FewEdges,
-  seed: u64,
-) with scenarios {
-  link = Link { unit_interval: 31, bits: 80, jitter, wander, wander_period: 15, seed }
-  match slowness {
-    none => expect_model(link, setup, hold, link.edges(), option: "", last_line: "", thin: thin)
-    some(n) => expect_tracked_model(link, setup, hold, n + 1, thin)
-  }
-}
-
-fn expect_tracked_model(link: Link, setup: Int, hold: Int, time_constant: Int, thin: Int? = none) {
-  offsets = slow_offsets(link, time_constant)
-  var tracked = link.edges()
-  for at, offset in offsets { tracked[at].time -= offset }
-
-  shifts_left = tracked.map(edge => Int(edge.time) - edge.bit * link.unit_interval)
-  last_line =
-    "Tracking: offset {slow_range(offsets)}, leaving shifts of {slow_range(shifts_left)}\n"
-  expect_model(link, setup, hold, tracked, " --track {time_constant}", last_line, thin)
-}
-
-// Returns the bits of the sample's edges, or of all the edges if there aren't too many.
-fn slow_sample(edges: [Edge], thin: Int?) -> List<Int> {
-  bits = edges.map(edge => edge.bit).sorted()
-  target = thin else return bits
-  if bits.size <= target { return bits }
-  List.filled_by(target, i => {
-    number = (i * bits.size).floor_div(target)
-    odd_ones = [number, i].count(each_one => each_one % 2 == 1)
-    bits[if odd_ones == 1 { number + 1 } else { number }]
-  })
-}
-
-// Up to 16 edges are solid, and four times as many are half as strong.
-fn expect_faintness(opacity: F64, edge_count: Int) {
-  expected = if edge_count <= 16 { 1.0 } else { (16.0 / F64(edge_count)).sqrt() }
-  expect (opacity - expected).abs() < 0.0051
-}
-
-// Runs the tool on a link, and expects it to judge and draw the edges as if they had these times.
-fn expect_model(
-  link: Link,
-  setup: Int,
-  hold: Int,
-  edges: [Edge],
-  option: Str,
-  last_line: Str,
-  thin: Int? = none,
-) {
-  Link { unit_interval, bits, jitter, wander, wander_period, seed } = link
-  var red = List<List<Curve>>(), clear = Map<Int, List<Curve>>()
-  var least = Int.max_value(), worst = "", worst_bit = 0, ring = 0
-  for edge in edges {
-    margin = slow_margin(Int(edge.time), unit_interval, setup, hold)
-    position = slow_fold(Int(edge.time), unit_interval)
-    curves = slow_curves(position, edge.is_rising, unit_interval)
-    if margin <= 0 { red.push(curves) } else { clear[edge.bit] = curves }
-    if margin < least {
-      least = margin
-      worst_bit = edge.bit
-      ring = position
-      side = if margin < 0 { "inside" } else if margin == 0 { "exactly on" } else { "clear of" }
-      worst = "{margin} fs, {side} the mask (bit {edge.bit}, folded to {position} fs)"
-    }
-  }
-
-  wanted = slow_sample(edges, thin) + [worst_bit]
-  blue = clear.keys().filter(bit => wanted.has(bit)).map(bit => copy clear[bit])
-  var options = "{option}", showing = List<Text>()
-  if thin is some(target) {
-    options += " --thin {target}"
-    shown = red.size + blue.size
-    if shown < edges.size {
-      violations = edges.size - clear.size
-      colors = ": {red.size} of {violations} red, {blue.size} of {clear.size} blue"
-      totals = "Showing {shown} of {edges.size} edges (thin {target})"
-      showing.push(if violations > 0 { totals + colors } else { totals })
-    }
-  }
-
-  slips = slow_slip_line(link, edges)
-  with_tool(() => {
-    mask = "--ui {unit_interval} --setup {setup} --hold {hold}"
-    noise = "--jitter {jitter} --wander {wander} --wander-period {wander_period} --seed {seed}"
-    expect run_command("-o eye.svg --bits {bits} {mask} {noise}{options}") == CommandResult {
-      stdout: "Violations: {red.size} of {edges.size} edges\nWorst margin: {worst}\n"
-        + slips
-        + last_line,
-    }
-
-    svg = saved_picture()
-    drawn = read_back.picture(svg, unit_interval)
-    expect drawn.red == red
-    expect drawn.blue == blue
-    expect drawn.showing_lines == showing
-    expect_faintness(drawn.opacities[0], blue.size)
-    expect_faintness(drawn.opacities[1], red.size)
-    expect drawn.rings == [ring]
-    expect drawn.slip_lines == slips.lines().map(line => "{line}")
-    expect_mask(drawn, unit_interval, setup, hold)
-  })
-}
-
-// Expects a stroke in each pixel that has an edge, over the whole range of those edges' values.
-fn expect_strokes(drawn: [read_back.Stroke], link: Link, values: [Int], tolerance: F64) {
-  var by_pixel = Map<Int, List<Int>>()
-  for at, edge in link.edges() {
-    by_pixel.get_or_insert(800 * edge.bit / link.bits, []).push(values[at])
-  }
-
-  expect drawn.map(stroke => stroke.x) == by_pixel.keys().map(pixel => F64(pixel) + 0.5)
-  for at, shared in by_pixel.values() {
-    sorted = shared.sorted()
-    expect (drawn[at].least - F64(sorted[0])).abs() <= tolerance
-    expect (drawn[at].greatest - F64(sorted[sorted.size - 1])).abs() <= tolerance
-  }
-}
-
-// Heights have two decimals, and the scale is 240 pixels high.
-fn expect_shift_plot(link: Link, time_constant: Int) {
-  svg = drawing.pieces(
-    Eye.of_link(link, Mask { unit_interval: link.unit_interval, setup: 1, hold: 1 }, time_constant),
-    link,
-  ).join("")
-  drawn = read_back.shift_plot(svg.utf8() else panic("it's text"))
-  [(least, bottom), ..] = drawn.time_ticks else panic("it has ticks")
-  span = drawn.time_ticks[drawn.time_ticks.size - 1].0 - least
-  tolerance = span * 0.0051 / 240.0
-
-  expect drawn.zero_line.abs() <= tolerance
-  expect drawn.time_ticks.all(
-    ((time, y)) => (bottom - 240.0 * (time - least) / span - y).abs() <= 0.0051
-  )
-  expect drawn.bit_ticks.size >= 2
-  expect drawn.bit_ticks.all(((bit, x)) => (800.0 * bit / F64(link.bits) - x).abs() <= 0.0051)
-
-  shifts = link.edges().map(edge => Int(edge.time) - edge.bit * link.unit_interval)
-  expect_strokes(drawn.shifts, link, shifts, tolerance)
-  expect_strokes(drawn.offsets, link, slow_offsets(link, time_constant), tolerance)
-}
-
-test "the second plot matches a slow model" (
-  bits: u8,
-  jitter: Few,
-  wander: u8,
-  slowness: Few,
-  seed: u64,
-) {
-  link = Link { unit_interval: 25, bits: Int(bits) + 1, jitter, wander, wander_period: 15, seed }
-  expect_shift_plot(link, slowness + 1)
-}
-
-test "the second plot keeps every outlier where many edges share a pixel" {
-  link = Link {
-    unit_interval: 100_000,
-    bits: each(799, 800, 801, 5000),
-    jitter: 3000,
-    wander: 40_000,
-    wander_period: 50,
-    seed: 1,
-  }
-
-  expect_shift_plot(link, each(1, 8))
-}
-
-test "the second plot has a scale with no edges, one edge or no noise" {
-  (bits, wander) = each((1, 30), (2, 0), (2, 30), (2, 1 << 40), (50, 0))
-  link = Link { unit_interval: 100, bits, jitter: 0, wander, wander_period: 9, seed: 25 }
-  if bits <= 2 { expect link.edges().size == bits - 1 }
-  expect_shift_plot(link, 4)
 }
