@@ -289,9 +289,10 @@ fn showing_line(measured: Eye) -> Text? {
       }
   }
 
-  Thinned { target, clear } = try measured.thinned
+  Thinned { target, drawn_clear } = try measured.thinned
   violations = measured.violating.size
-  totals = "Showing {clear.size + violations} of {measured.edge_count()} edges (thin {target})"
+  totals =
+    "Showing {drawn_clear.size + violations} of {measured.edge_count()} edges (thin {target})"
   if violations == 0 { return totals }
-  "{totals}: {violations} of {violations} red, {clear.size} of {measured.clear.size} blue"
+  "{totals}: {violations} of {violations} red, {drawn_clear.size} of {measured.clear.size} blue"
 }

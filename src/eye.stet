@@ -1,6 +1,8 @@
-// Sorts a signal's edges into those that violate the mask and those that are clear of it, and
-// counts those that have slipped.
-import ./report
+// Judges a signal's edges: which violate the mask, which are clear of it, which is the worst and
+// how many have slipped. It also keeps what the clock did, and the edges that thinning chose to
+// draw.
+part thinning_proofs
+
 import ./signal { Edge, Link }
 import ./thinning { Target, Thinned, sample_number }
 import ./timing { Mask }
@@ -18,8 +20,8 @@ pub type Eye {
   claim every edge in @clear { not @mask.is_violated_at(edge.time) }
   claim every edge in @violating { @mask.is_violated_at(edge.time) }
   claim if @thinned is some(thinned) {
-    thinned.clear.size < @clear.size
-      and every edge in thinned.clear { not @mask.is_violated_at(edge.time) }
+    thinned.drawn_clear.size < @clear.size
+      and every edge in thinned.drawn_clear { not @mask.is_violated_at(edge.time) }
   }
 
 pub fn Eye.new(
@@ -65,19 +67,24 @@ pub fn Eye.new(
   }
 
   if thin is some(target) and target < edges.size {
-    clear = thinning.clear_edges_to_draw(edges, mask, measured.worst(), target)
-    if clear.size < measured.clear.size { measured.thinned = Thinned { target, clear } }
+    drawn_clear = thinning.clear_edges_to_draw(edges, mask, measured.worst(), target)
+    if drawn_clear.size < measured.clear.size { measured.thinned = Thinned { target, drawn_clear } }
   }
 
   measured
 }
 
 // Judges a link's edges by a clock that tracks them, or with no time constant, by a fixed one.
-pub fn Eye.of_link(link: Link, mask: Mask, track: TimeConstant?, thin: Target? = none) -> Eye {
+pub fn Eye.of_link(
+  link: Link,
+  mask: Mask,
+  time_constant: TimeConstant?,
+  thin: Target? = none,
+) -> Eye {
   // Either way it's the same signal, and only the signal can be refused.
   claim fails == (link.edges() fails)
   claim if succeeds and link.edges() returns edges {
-    match track {
+    match time_constant {
       none => result == Eye(mask, edges, thin: thin)
       some(n) => if tracking.track(edges, link, mask, n) returns (tracked, tracked_by) {
         result == Eye(mask, tracked, tracked_by, thin)
@@ -85,9 +92,39 @@ pub fn Eye.of_link(link: Link, mask: Mask, track: TimeConstant?, thin: Target? =
     }
   }
 
-  time_constant = track else return Eye(mask, link.edges(), thin: thin)
-  (tracked, tracked_by) = tracking.track(link.edges(), link, mask, time_constant)
+  n = time_constant else return Eye(mask, link.edges(), thin: thin)
+  (tracked, tracked_by) = tracking.track(link.edges(), link, mask, n)
   Eye(mask, tracked, tracked_by, thin)
+}
+
+pub fn Eye.edge_count(self) -> Int { @clear.size + @violating.size }
+
+// Returns the clear edges that the picture shows, which is all of them unless it's thinned.
+pub fn Eye.drawn_clear(self) -> [Edge] {
+  if @thinned is some(thinned) { thinned.drawn_clear } else { @clear }
+}
+
+// Returns the edge with the least margin, or the one with the lowest bit if there's a tie.
+pub fn Eye.worst(self) -> Edge? {
+  claim (result is none) == (@clear.is_empty() and @violating.is_empty())
+  claim if result is some(worst) {
+    (@clear.has(worst) or @violating.has(worst))
+      and (every edge in @clear { @mask.margin(worst.time) <= @mask.margin(edge.time) })
+      and (every edge in @violating { @mask.margin(worst.time) <= @mask.margin(edge.time) })
+  }
+
+  // The lowest bit wins a tie, whatever order the edges are in.
+  claim if result is some(worst) {
+    every edge in @clear + @violating {
+      if @mask.margin(edge.time) == @mask.margin(worst.time) { worst.bit <= edge.bit }
+    }
+  }
+
+  // The worst edge is never said to be clear while another violates the mask.
+  claim if result is some(worst) { (@mask.margin(worst.time) > 0) == @violating.is_empty() }
+
+  candidates = if @violating.is_empty() { @clear[..] } else { @violating[..] }
+  candidates.min_by(edge => (@mask.margin(edge.time), edge.bit))
 }
 
 // How many edges slipped each way, and the lowest bit among them.
@@ -127,74 +164,4 @@ fn count_slips(mask: Mask, edges: [Edge]) -> Slips? {
 
 pub spec fn has_slipped(mask: Mask, edge: Edge) -> Bool {
   mask.is_early(edge.bit, edge.time) or mask.is_late(edge.bit, edge.time)
-}
-
-pub fn Eye.edge_count(self) -> Int { @clear.size + @violating.size }
-
-pub fn Eye.drawn_clear(self) -> [Edge] {
-  if @thinned is some(thinned) { thinned.clear } else { @clear }
-}
-
-spec fn Eye.draws(self, edge: Edge) -> Bool { @drawn_clear().has(edge) or @violating.has(edge) }
-
-spec fn Eye.times_drawn(self, bit: Int) -> Int {
-  @drawn_clear().count(edge => edge.bit == bit) + @violating.count(edge => edge.bit == bit)
-}
-
-pub proof fn no_edge_is_drawn_twice(link: Link, mask: Mask, track: TimeConstant?, thin: Target?) {
-  claim if Eye.of_link(link, mask, track, thin) returns measured {
-    every bit: Int { measured.times_drawn(bit) <= 1 }
-  }
-
-  if link.edges() returns edges {
-    each_bit_has_one_edge(edges)
-    if track is some(n) and tracking.track(edges, link, mask, n) returns (tracked, _) {
-      each_bit_has_one_edge(tracked)
-    }
-  }
-}
-
-proof fn each_bit_has_one_edge(edges: [Edge]) {
-  require every at in 1..edges.size { edges[at - 1].bit < edges[at].bit }
-
-  claim every bit: Int { edges.count(edge => edge.bit == bit) <= 1 }
-  claim every edge in edges { edge.bit <= edges[edges.size - 1].bit }
-
-  if edges.size > 0 { each_bit_has_one_edge(edges[..edges.size - 1]) }
-}
-
-pub proof fn thinning_leaves_the_report_alone(
-  link: Link,
-  mask: Mask,
-  track: TimeConstant?,
-  thin: Target,
-) {
-  claim (Eye.of_link(link, mask, track, thin) fails) == (Eye.of_link(link, mask, track) fails)
-  claim if Eye.of_link(link, mask, track, thin) returns thinned
-      and Eye.of_link(link, mask, track) returns whole {
-    report.lines(thinned) == report.lines(whole)
-  }
-}
-
-// Returns the edge with the least margin, or the one with the lowest bit if there's a tie.
-pub fn Eye.worst(self) -> Edge? {
-  claim (result is none) == (@clear.is_empty() and @violating.is_empty())
-  claim if result is some(worst) {
-    (@clear.has(worst) or @violating.has(worst))
-      and (every edge in @clear { @mask.margin(worst.time) <= @mask.margin(edge.time) })
-      and (every edge in @violating { @mask.margin(worst.time) <= @mask.margin(edge.time) })
-  }
-
-  // The lowest bit wins a tie, whatever order the edges are in.
-  claim if result is some(worst) {
-    every edge in @clear + @violating {
-      if @mask.margin(edge.time) == @mask.margin(worst.time) { worst.bit <= edge.bit }
-    }
-  }
-
-  // The worst edge is never said to be clear while another violates the mask.
-  claim if result is some(worst) { (@mask.margin(worst.time) > 0) == @violating.is_empty() }
-
-  candidates = if @violating.is_empty() { @clear[..] } else { @violating[..] }
-  candidates.min_by(edge => (@mask.margin(edge.time), edge.bit))
 }

@@ -33,7 +33,7 @@ test "the first slip has the lowest bit, even if its edge is later in time and i
 // Returns the bits of the clear edges that are drawn, if any were left out.
 fn bits_kept(shifts: [Int], target: Target) -> List<Int>? {
   thinned = try eye_of(shifts, target).thinned
-  thinned.clear.map(edge => edge.bit)
+  thinned.drawn_clear.map(edge => edge.bit)
 }
 
 test "thinning keeps the sample and the worst edge, once each and in order" {

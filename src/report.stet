@@ -1,8 +1,9 @@
 // Words the report, which is printed and is also the picture's heading.
 import ./eye { Eye, Slips }
-import ./signal { Edge }
+import ./signal { Edge, Link }
+import ./thinning { Target }
 import ./timing { Cycle, Mask }
-import ./tracking { Tracking }
+import ./tracking { TimeConstant, Tracking }
 
 pub fn lines(measured: Eye) -> List<Text> {
   claim result.size
@@ -92,5 +93,19 @@ pub proof fn clean_report_is_safe(mask: Mask, edges: [Edge], tracked_by: Trackin
     prove measured.violating.size == 0
     prove every edge in edges { not mask.is_violated_at(edge.time) }
     prove every edge in edges { not eye.has_slipped(mask, edge) }
+  }
+}
+
+pub proof fn thinning_leaves_the_report_alone(
+  link: Link,
+  mask: Mask,
+  time_constant: TimeConstant?,
+  thin: Target,
+) {
+  claim (Eye.of_link(link, mask, time_constant, thin) fails)
+    == (Eye.of_link(link, mask, time_constant) fails)
+  claim if Eye.of_link(link, mask, time_constant, thin) returns thinned
+      and Eye.of_link(link, mask, time_constant) returns whole {
+    lines(thinned) == lines(whole)
   }
 }

@@ -7,14 +7,14 @@ pub type Target = Int where it >= 1, "has to be at least 1"
 
 // The clear edges that are still drawn. Every violating edge is drawn too, since the printed count
 // has to be the number of red edges.
-pub data Thinned { target: Target, clear: List<Edge> }
+pub data Thinned { target: Target, drawn_clear: List<Edge> }
 
 // Returns the clear edges that are in the sample or are the worst, in order.
 pub fn clear_edges_to_draw(edges: [Edge], mask: Mask, worst: Edge?, target: Target) -> List<Edge> {
   require target < edges.size
 
   claim every number, edge in edges {
-    if is_in_sample(number, edges.size, target) or edge == worst {
+    if is_in_sample_by_rule(number, edges.size, target) or edge == worst {
       mask.is_violated_at(edge.time) or result.has(edge)
     }
   }
@@ -22,7 +22,7 @@ pub fn clear_edges_to_draw(edges: [Edge], mask: Mask, worst: Edge?, target: Targ
   claim every edge in result { not mask.is_violated_at(edge.time) }
   claim every edge in result {
     edge == worst or any number in 0..edges.size {
-      is_in_sample(number, edges.size, target) and edges[number] == edge
+      is_in_sample_by_rule(number, edges.size, target) and edges[number] == edge
     }
   }
 
@@ -43,11 +43,28 @@ pub fn clear_edges_to_draw(edges: [Edge], mask: Mask, worst: Edge?, target: Targ
       kept.count(each => each.bit == bit) <= clear_so_far.count(each => each.bit == bit)
     }
 
-    is_wanted = is_sampled(number, edges.size, target) or edge == worst
+    is_wanted = is_in_sample_by_shortcut(number, edges.size, target) or edge == worst
     if is_wanted and not mask.is_violated_at(edge.time) { kept.push(edge) }
   }
 
   kept
+}
+
+// Gives the rule's answer without going through the whole sample.
+fn is_in_sample_by_shortcut(number: Int, edge_count: Int, target: Target) -> Bool {
+  require 0 <= number < edge_count, target < edge_count
+
+  claim result == is_in_sample_by_rule(number, edge_count, target)
+
+  // The sample's edge i is at most one past i × E / N, and its number is odd just when i is. So of
+  // the first two places that could reach this number, only one can be its own.
+  first = (max(number - 1, 0) * target).ceil_div(edge_count)
+  place = if first % 2 == number % 2 { first } else { first + 1 }
+  prove if place * edge_count / target <= number {
+    0 <= place < target and sample_number(place, edge_count, target) == number
+  }
+
+  place * edge_count / target <= number
 }
 
 // The number of the sample's edge i, in the words of the rule. Both count from 0. Opaque, since
@@ -61,7 +78,8 @@ pub spec fn sample_number(i: Int, edge_count: Int, target: Target) -> Int {
   if spaced % 2 == i % 2 { spaced } else { spaced + 1 }
 }
 
-pub spec fn is_in_sample(number: Int, edge_count: Int, target: Target) -> Bool {
+// Whether the edge with this number is in the sample, which is spread evenly over the run.
+pub spec fn is_in_sample_by_rule(number: Int, edge_count: Int, target: Target) -> Bool {
   any i in 0..target { number == sample_number(i, edge_count, target) }
 }
 
@@ -86,21 +104,4 @@ proof fn even_edges_go_one_way(edges: [Edge]) {
   claim every at, edge in edges { (edge.is_rising == edges[0].is_rising) == (at % 2 == 0) }
 
   if edges.size > 0 { even_edges_go_one_way(edges[..edges.size - 1]) }
-}
-
-// Whether the edge with this number is in the sample, which is spread evenly over the run.
-fn is_sampled(number: Int, edge_count: Int, target: Target) -> Bool {
-  require 0 <= number < edge_count, target < edge_count
-
-  claim result == is_in_sample(number, edge_count, target)
-
-  // The sample's edge i is at most one past i × E / N, and its number is odd just when i is. So of
-  // the first two places that could reach this number, only one can be its own.
-  first = (max(number - 1, 0) * target).ceil_div(edge_count)
-  place = if first % 2 == number % 2 { first } else { first + 1 }
-  prove if place * edge_count / target <= number {
-    0 <= place < target and sample_number(place, edge_count, target) == number
-  }
-
-  place * edge_count / target <= number
 }

@@ -1,7 +1,7 @@
 fn sample(edge_count: Int, target: Target) -> List<Int> {
   List
     .filled_by(edge_count, number => number)
-    .filter(number => is_sampled(number, edge_count, target))
+    .filter(number => is_in_sample_by_shortcut(number, edge_count, target))
 }
 
 expect sample(10, 4) == [0, 3, 6, 7]
@@ -21,6 +21,6 @@ test "the sample is the edges numbered i × E / N, rounded down, plus 1 if just 
 
 test "the longest run can be sampled, however finely" {
   most = 99_999_999
-  expect is_sampled(most - 2, most, most - 1)
-  expect not is_sampled(most - 1, most, each(1, 2000, most - 1))
+  expect is_in_sample_by_shortcut(most - 2, most, most - 1)
+  expect not is_in_sample_by_shortcut(most - 1, most, each(1, 2000, most - 1))
 }
