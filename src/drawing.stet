@@ -3,12 +3,14 @@ part layout, shift_plot
 
 import markup
 import ./axis { Axis }
+import ./columns { Column, column_count }
 import ./eye { Eye }
+import ./range { Range }
 import ./report
 import ./signal { Edge, Link }
 import ./thinning { Thinned }
 import ./timing { Mask }
-import ./tracking { Column, Range, Tracking }
+import ./tracking { Tracking }
 
 // The plot is one unit interval wide. Inside it, coordinates start from its top left corner.
 const plot_left = 80

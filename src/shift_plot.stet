@@ -54,7 +54,7 @@ fn shift_y(value: i128, scale: Axis) -> Text {
 
 // Returns the two ends of a column's range, as points in the middle of its pixel.
 fn range_points(column: Column, range: Range, scale: Axis) -> Text {
-  x = F64(plot_width) * (F64(column.number) + 0.5) / F64(tracking.column_count)
+  x = F64(plot_width) * (F64(column.number) + 0.5) / F64(column_count)
   "{x},{shift_y(range.least, scale)} {x},{shift_y(range.greatest, scale)}"
 }
 

@@ -21,6 +21,15 @@ pub data Link {
 // The change of level that begins a bit. Bits count from 0, which begins at time 0.
 pub data Edge { bit: Int, time: i128, is_rising: Bool }
 
+// An edge's shift, in the words of the rule: its time less its ideal time.
+pub spec fn Edge.shift(self, link: Link) -> Int { @time - @bit * link.unit_interval }
+
+pub fn Edge.measure_shift(self, link: Link) -> i128 {
+  claim result == @shift(link)
+
+  @time - i128(@bit) * link.unit_interval
+}
+
 // Jitter or wander moved an edge by more femtoseconds than an Int holds, which is over two hours.
 pub data MovedTooFar {}
 
@@ -64,7 +73,7 @@ pub fn Link.edges(self) -> List<Edge> {
 
   // With no jitter, no edge is further from its ideal time than the wander that was asked for.
   claim if succeeds and @jitter == 0 {
-    every edge in result { (edge.time - edge.bit * @unit_interval).abs() <= @wander }
+    every edge in result { edge.shift(self).abs() <= @wander }
   }
 
   changes(@seed, @bits).map(change => Edge {
@@ -131,9 +140,8 @@ pub fn Link.shift_without_jitter(self, bit: Int) -> Int { @whole_wander(bit, 0.0
 // That's the shift that each edge really has when the jitter is 0.
 pub proof fn shift_without_jitter_is_real(link: Link) {
   claim if link.edges() returns edges and Link { ..link, jitter: 0 }.edges() returns calm {
-    edges.size == calm.size and every at, edge in calm {
-      edge.time - edge.bit * link.unit_interval == link.shift_without_jitter(edges[at].bit)
-    }
+    edges.size == calm.size
+      and every at, edge in calm { edge.shift(link) == link.shift_without_jitter(edges[at].bit) }
   }
 }
 

@@ -1,19 +1,12 @@
 // Recovers a clock from the data, as a receiver does, so that it follows slow wander. The clock's
 // offset is how late it is, in femtoseconds. One that's outrun can drift further than an Int holds.
+import ./columns { Column, column_count, columns_of }
+import ./range { Range, range_of }
 import ./signal { Edge, Link }
 import ./timing { Mask }
 
 // In edges.
 pub type TimeConstant = Int where it >= 1, "has to be at least 1"
-
-// The values from one to another, including both.
-pub data Range { least: i128, greatest: i128 }
-
-// A run's bits are shared out evenly among this many columns, however many there are.
-pub const column_count = 800
-
-// The edges of one column. Their shifts are from their ideal times, and not from the clock.
-pub data Column { number: Int, shifts: Range, offsets: Range }
 
 // What the clock did over a run.
 pub data Tracking {
@@ -48,7 +41,7 @@ pub fn track(
   // The ranges hold every edge's values, and each end is some edge's.
   claim every at, edge in result.0 {
     result.1.offsets.holds(given[at].time - edge.time)
-      and result.1.shifts_left.holds(edge.time - edge.bit * link.unit_interval)
+      and result.1.shifts_left.holds(edge.shift(link))
   }
 
   claim if given.is_empty() {
@@ -58,7 +51,7 @@ pub fn track(
       any at, edge in result.0 { end == given[at].time - edge.time }
     }
       and every end in [result.1.shifts_left.least, result.1.shifts_left.greatest] {
-        any edge in result.0 { end == edge.time - edge.bit * link.unit_interval }
+        any edge in result.0 { end == edge.shift(link) }
       }
   }
 
@@ -66,7 +59,7 @@ pub fn track(
   claim every at, edge in given {
     any column in result.1.columns {
       column.number == edge.bit * column_count / link.bits
-        and column.shifts.holds(edge.time - edge.bit * link.unit_interval)
+        and column.shifts.holds(edge.shift(link))
         and column.offsets.holds(edge.time - result.0[at].time)
     }
   }
@@ -79,61 +72,56 @@ pub fn track(
   tracking = Tracking {
     time_constant,
     offsets: range_of(offsets, offset => offset),
-    shifts_left: range_of(edges, edge => shift_of(edge, link)),
+    shifts_left: range_of(edges, edge => edge.measure_shift(link)),
     columns,
   }
 
   // These only make the proof quicker.
   prove every offset in offsets { tracking.offsets.holds(offset) }
-  prove every edge in edges {
-    tracking.shifts_left.holds(edge.time - edge.bit * link.unit_interval)
-  }
+  prove every edge in edges { tracking.shifts_left.holds(edge.shift(link)) }
 
   (edges, tracking)
 }
 
-fn columns_of(edges: [Edge], offsets: [i128], link: Link) -> List<Column> {
-  // No outlier is lost.
-  claim every at, edge in edges {
-    any column in result {
-      column.number == edge.bit * column_count / link.bits
-        and column.shifts.holds(edge.time - edge.bit * link.unit_interval)
-        and column.offsets.holds(offsets[at])
-    }
+// Returns the offset that each edge is judged by.
+fn clock_offsets(edges: [Edge], mask: Mask, start: Int, time_constant: TimeConstant) -> List<i128> {
+  claim result.size == edges.size
+
+  // An edge's offset follows from the edges before it, so it has no say in how it's judged.
+  claim every at, offset in result {
+    offset == offset_after(edges[..at], mask, start, time_constant)
   }
 
-  var columns = List<Column>()
+  var offsets = List<i128>(), error_sum = i128(0)
   for at, edge in edges {
-    number = edge.bit * column_count / link.bits
-    shift = shift_of(edge, link)
-    if edit columns.last() is some(last) and last.number == number {
-      last.shifts = last.shifts.including(shift)
-      last.offsets = last.offsets.including(offsets[at])
-    } else {
-      columns.push(Column { number, shifts: Range.only(shift), offsets: Range.only(offsets[at]) })
-    }
+    invariant error_sum == sum_of_errors(edges[..at], mask, start, time_constant)
+
+    offset = start + error_sum / time_constant
+    offsets.push(offset)
+    error_sum += phase_error(edge.time - offset, mask)
   }
 
-  columns
+  offsets
 }
 
-fn shift_of(edge: Edge, link: Link) -> i128 { edge.time - i128(edge.bit) * link.unit_interval }
+// Returns how late an edge looks to a receiver, which can't tell which bit it belongs to.
+fn phase_error(tracked_time: i128, mask: Mask) -> Int {
+  claim result == error_at(tracked_time, mask)
 
-// Both ends are 0 if there are no items.
-fn range_of<T>(items: [T], value_of: fn(T) -> i128) -> Range {
-  first = items.first() else return Range { least: 0, greatest: 0 }
-  var range = Range.only(value_of(first))
-  for item in items { range = range.including(value_of(item)) }
-  range
+  position = timing.fold(tracked_time, mask.unit_interval)
+  if position == mask.clock() { return 0 }
+  if position < mask.clock() { position } else { position - mask.unit_interval }
 }
 
-pub spec fn Range.holds(self, value: Int) -> Bool { @least <= value <= @greatest }
-
-fn Range.only(value: i128) -> Range { Range { least: value, greatest: value } }
-
-fn Range.including(self, value: i128) -> Range {
-  Range { least: min(@least, value), greatest: max(@greatest, value) }
+// Estimates where a clock that was already running would be. It follows only the wander that's
+// slower than its time constant, so that's the mean of the wander over so many edges.
+fn starting_offset(link: Link, edges: [Edge], time_constant: TimeConstant) -> Int {
+  first = edges.first_items(time_constant)
+  if first.is_empty() { return 0 }
+  Int(first.sum(edge => i128(link.shift_without_jitter(edge.bit))) / first.size)
 }
+
+// The rest of this file never runs. It gives the clock's rules, and proves what follows from them.
 
 // An edge's error, in the words of the rule.
 pub spec fn error_at(tracked_time: Int, mask: Mask) -> Int {
@@ -169,26 +157,26 @@ pub spec fn offset_after(
   start + sum_of_errors(edges, mask, start, time_constant) / time_constant
 }
 
-// Returns how late an edge looks to a receiver, which can't tell which bit it belongs to.
-fn phase_error(tracked_time: i128, mask: Mask) -> Int {
-  claim result == error_at(tracked_time, mask)
+// An edge moves the clock only the way that its error points, and by at most that error's size over
+// the time constant, rounded up. The last of these edges is the one that moves it.
+pub proof fn an_edge_moves_the_clock_gently(
+  edges: [Edge],
+  mask: Mask,
+  start: Int,
+  time_constant: TimeConstant,
+) {
+  require edges.size > 0
 
-  position = timing.fold(tracked_time, mask.unit_interval)
-  if position == mask.clock() { return 0 }
-  if position < mask.clock() { position } else { position - mask.unit_interval }
-}
-
-// Estimates where a clock that was already running would be. It follows only the wander that's
-// slower than its time constant, so that's the mean of the wander over so many edges.
-fn starting_offset(link: Link, edges: [Edge], time_constant: TimeConstant) -> Int {
-  first = edges.first_items(time_constant)
-  if first.is_empty() { return 0 }
-  Int(first.sum(edge => i128(link.shift_without_jitter(edge.bit))) / first.size)
+  spec judged_by = offset_after(edges[..edges.size - 1], mask, start, time_constant)
+  spec error = error_at(edges[edges.size - 1].time - judged_by, mask)
+  spec step = offset_after(edges, mask, start, time_constant) - judged_by
+  claim if error > 0 { step >= 0 } else if error < 0 { step <= 0 } else { step == 0 }
+  claim step.abs() <= error.abs().ceil_div(time_constant)
 }
 
 spec fn mean_shift(edges: [Edge], link: Link) -> Int {
   if edges.size == 0 { return 0 }
-  edges.sum(edge => edge.time - edge.bit * link.unit_interval) / edges.size
+  edges.sum(edge => edge.shift(link)) / edges.size
 }
 
 // The first edge is judged by the clock's start. Whatever the jitter, that's the mean of the shifts
@@ -213,51 +201,12 @@ proof fn shifts_add_up(edges: [Edge], calm: [Edge], link: Link) {
   require edges.size == calm.size
   require every at, edge in calm {
     link.shift_without_jitter(edges[at].bit) returns _
-      and link.shift_without_jitter(edges[at].bit) == edge.time - edge.bit * link.unit_interval
+      and link.shift_without_jitter(edges[at].bit) == edge.shift(link)
   }
 
-  claim edges.sum(edge => link.shift_without_jitter(edge.bit))
-    == calm.sum(edge => edge.time - edge.bit * link.unit_interval)
+  claim edges.sum(edge => link.shift_without_jitter(edge.bit)) == calm.sum(edge => edge.shift(link))
 
   if edges.size > 0 {
     shifts_add_up(edges[..edges.size - 1], calm[..calm.size - 1], link)
   }
-}
-
-// Returns the offset that each edge is judged by.
-fn clock_offsets(edges: [Edge], mask: Mask, start: Int, time_constant: TimeConstant) -> List<i128> {
-  claim result.size == edges.size
-
-  // An edge's offset follows from the edges before it, so it has no say in how it's judged.
-  claim every at, offset in result {
-    offset == offset_after(edges[..at], mask, start, time_constant)
-  }
-
-  var offsets = List<i128>(), error_sum = i128(0)
-  for at, edge in edges {
-    invariant error_sum == sum_of_errors(edges[..at], mask, start, time_constant)
-
-    offset = start + error_sum / time_constant
-    offsets.push(offset)
-    error_sum += phase_error(edge.time - offset, mask)
-  }
-
-  offsets
-}
-
-// An edge moves the clock only the way that its error points, and by at most that error's size over
-// the time constant, rounded up. The last of these edges is the one that moves it.
-pub proof fn an_edge_moves_the_clock_gently(
-  edges: [Edge],
-  mask: Mask,
-  start: Int,
-  time_constant: TimeConstant,
-) {
-  require edges.size > 0
-
-  spec judged_by = offset_after(edges[..edges.size - 1], mask, start, time_constant)
-  spec error = error_at(edges[edges.size - 1].time - judged_by, mask)
-  spec step = offset_after(edges, mask, start, time_constant) - judged_by
-  claim if error > 0 { step >= 0 } else if error < 0 { step <= 0 } else { step == 0 }
-  claim step.abs() <= error.abs().ceil_div(time_constant)
 }
