@@ -5,8 +5,9 @@ import ./timing { Length, UnitInterval }
 
 pub type Period = Int where it >= 1, "has to be at least 1"
 
-// Every edge is held in memory, so the number of bits has a limit, which a period doesn't need.
-pub type BitCount = Period where it <= 100_000_000, "can't be more than 100000000"
+// Every edge is held in memory, so the number of bits has a limit.
+pub type BitCount = Int
+  where it >= 1, "has to be at least 1", it <= 100_000_000, "can't be more than 100000000"
 
 // Times are in femtoseconds.
 pub data Link {
@@ -83,6 +84,49 @@ pub fn Link.edges(self) -> List<Edge> {
   })
 }
 
+// Returns the sum of a bit's jitter and wander, to the nearest femtosecond. `deviation` is the
+// jitter, in standard deviations.
+//
+// It rounds in two steps. A float has only about 16 digits, so if the two were added as floats, a
+// huge jitter would swallow a small wander, or the other way round. So the jitter is rounded first,
+// and its whole femtoseconds are added as an Int. The fraction that's left is rounded with the
+// wander, since two that were rounded apart could add up to a femtosecond more or less than the
+// nearest.
+fn Link.shift_at(self, bit: Int, deviation: F64) -> Int {
+  claim if @jitter == 0 and succeeds { result.abs() <= @wander }
+  claim if @jitter == 0 and succeeds { result == @shift_without_jitter(bit) }
+
+  jitter = F64(@jitter) * deviation
+  whole_jitter = jitter.round().to_int() else fail MovedTooFar {}
+  fraction = jitter - jitter.round()
+
+  prove if @jitter == 0 { whole_jitter == 0 }
+  prove if @jitter == 0 { fraction == 0.0 }
+  proof either_zero_will_do(@unrounded_wander(bit), fraction, @wander)
+
+  whole_jitter.checked_add(@round_wander_plus(bit, fraction)) else fail MovedTooFar {}
+}
+
+// Returns how far a bit's edge would be from its ideal time if the link had no jitter.
+pub fn Link.shift_without_jitter(self, bit: Int) -> Int { @round_wander_plus(bit, 0.0) }
+
+// Adds what's left of the jitter, at most half a femtosecond, to a bit's wander, and rounds the
+// sum. That's capped at the wander that was asked for, since a float may round up one over 2^53 fs.
+fn Link.round_wander_plus(self, bit: Int, jitter_fraction: F64) -> Int {
+  (@unrounded_wander(bit) + jitter_fraction).round().to_int_clamped(-@wander, @wander)
+}
+
+// The line through the noise that the wander follows. It misses the origin, where the noise is zero
+// for every seed.
+const noise_row = 0.37
+
+fn Link.unrounded_wander(self, bit: Int) -> F64 {
+  noise = perlin.Noise { grid_spacing: 1.0, seed: @seed }
+  F64(@wander) * noise.sample(F64(bit) / F64(@wander_period), noise_row)
+}
+
+// The rest of this file is proofs, which never run.
+
 // Whatever the jitter, no edge is further than asked from where it would be with no wander.
 pub proof fn wander_stays_in_range(link: Link) {
   claim if link.edges() returns moved and Link { ..link, wander: 0 }.edges() returns still {
@@ -102,21 +146,12 @@ pub proof fn noise_leaves_the_bits_alone(a: Link, b: Link) {
   }
 }
 
-// Returns the sum of a bit's jitter and wander, to the nearest femtosecond. `deviation` is the
-// jitter, in standard deviations.
-fn Link.shift_at(self, bit: Int, deviation: F64) -> Int {
-  claim if @jitter == 0 and succeeds { result.abs() <= @wander }
-  claim if @jitter == 0 and succeeds { result == @shift_without_jitter(bit) }
-
-  jitter = F64(@jitter) * deviation
-  whole_jitter = jitter.round().to_int() else fail MovedTooFar {}
-
-  // Only the jitter's fraction is added as a float, or a huge shift would round a small one.
-  fraction = jitter - jitter.round()
-  prove if @jitter == 0 { whole_jitter == 0 }
-  prove if @jitter == 0 { fraction == 0.0 }
-  proof either_zero_will_do(@wander_at(bit), fraction, @wander)
-  whole_jitter.checked_add(@whole_wander(bit, fraction)) else fail MovedTooFar {}
+// `shift_without_jitter` gives the shift that each edge really has when the jitter is 0.
+pub proof fn shift_without_jitter_is_real(link: Link) {
+  claim if link.edges() returns edges and Link { ..link, jitter: 0 }.edges() returns calm {
+    edges.size == calm.size
+      and every at, edge in calm { edge.shift(link) == link.shift_without_jitter(edges[at].bit) }
+  }
 }
 
 // A float has two zeros, and adding either gives the same whole number.
@@ -132,29 +167,4 @@ proof fn either_zero_will_do(value: F64, zero: F64, limit: Length) {
     prove value + zero == value + 0.0
     prove (value + zero).round() == (value + 0.0).round()
   }
-}
-
-// Returns how far a bit's edge would be from its ideal time if the link had no jitter.
-pub fn Link.shift_without_jitter(self, bit: Int) -> Int { @whole_wander(bit, 0.0) }
-
-// That's the shift that each edge really has when the jitter is 0.
-pub proof fn shift_without_jitter_is_real(link: Link) {
-  claim if link.edges() returns edges and Link { ..link, jitter: 0 }.edges() returns calm {
-    edges.size == calm.size
-      and every at, edge in calm { edge.shift(link) == link.shift_without_jitter(edges[at].bit) }
-  }
-}
-
-// The limit is for a wander over 2^53 fs, which a float may round up.
-fn Link.whole_wander(self, bit: Int, jitter_fraction: F64) -> Int {
-  (@wander_at(bit) + jitter_fraction).round().to_int_clamped(-@wander, @wander)
-}
-
-// The line through the noise that the wander follows. It misses the origin, where the noise is zero
-// for every seed.
-const noise_row = 0.37
-
-fn Link.wander_at(self, bit: Int) -> F64 {
-  noise = perlin.Noise { grid_spacing: 1.0, seed: @seed }
-  F64(@wander) * noise.sample(F64(bit) / F64(@wander_period), noise_row)
 }
