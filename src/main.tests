@@ -201,6 +201,30 @@ test "the time constant is a whole number, at least 1, and is in the help" with 
   })
 }
 
+test "the help gives each option, with its meaning and its default" with scenarios {
+  with_tool(() => {
+    expect run_command("--help") == CommandResult {
+      stdout: """
+        usage: eye [options]
+        Shows how slow wander and random jitter eat a link's timing margin. FS is in femtoseconds.
+          -o, --out FILE        where to save the SVG eye diagram (required)
+          --ui FS               the length of one bit, with the clock edge in its middle (required)
+          --setup FS            the window before the clock edge (required)
+          --hold FS             the window after the clock edge (required)
+          --bits N              how many random bits to send, up to 100000000 (1000 by default)
+          --jitter FS           the standard deviation of the random jitter (0 by default)
+          --wander FS           the furthest that the edges wander, early or late (0 by default)
+          --wander-period BITS  about how far apart the wander's peaks are (200 by default)
+          --seed N              chooses the bits, the jitter and the wander (0 by default)
+          --track N             let the clock follow the wander, with a time constant of N edges
+          --thin N              draw only a sample of N edges, the worst edge and every red one
+          -h, --help
+
+        """,
+    }
+  })
+}
+
 test "a setting that's missing or makes no sense is refused" with scenarios {
   with_tool(() => {
     expect refusal("--ui 9 --setup 1") == "eye: --hold is needed (see --help)"

@@ -3,11 +3,14 @@ import random
 import extra/perlin
 import ./timing { Length, UnitInterval }
 
-pub type Period = Int where it >= 1, "has to be at least 1"
+pub type Positive = Int where it >= 1, "has to be at least 1"
 
-// Every edge is held in memory, so the number of bits has a limit.
-pub type BitCount = Int
-  where it >= 1, "has to be at least 1", it <= 100_000_000, "can't be more than 100000000"
+// In bits.
+pub type Period = Positive
+
+// Every edge is held in memory, so the number of bits has a limit. The two ends are in separate
+// types, since the help would repeat a range that was written as one.
+pub type BitCount = Positive where it <= 100_000_000, "can't be more than 100000000"
 
 // Times are in femtoseconds.
 pub data Link {
