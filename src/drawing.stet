@@ -35,7 +35,7 @@ table Ink | color: Str {
 // Passes the picture to `add` a piece at a time, so that a large one is never held in memory.
 pub fn draw<E>(measured: Eye, link: Link, add: fn([u8]) fails E) {
   layout = Layout(measured, link)
-  add(opening(measured, layout).xml())
+  add(opening(layout).xml())
   draw_edges(measured.drawn_clear(), :blue, measured.mask, add)
   add(mask_overlay(measured.mask).xml())
   draw_edges(measured.violating, :red, measured.mask, add)
@@ -68,26 +68,38 @@ pub fn pieces(measured: Eye, link: Link) -> List<List<u8>> {
   claim result[after_red] == group_closing.bytes
 
   // These are the only other pieces.
-  claim result[0] == opening(measured, layout).xml().bytes
+  claim result[0] == opening(layout).xml().bytes
   claim result[after_blue + 1] == mask_overlay(mask).xml().bytes
   claim result[after_red + 1] == closing(measured, link, layout).xml().bytes
   claim result.size == after_red + 2
 
   var passed = List<List<u8>>()
-  draw(measured, link, piece => passed.push(copy piece))
+  draw(measured, link, piece => {
+    // These keep the search short: an edge that has been passed stays in its place.
+    invariant every at, edge in blue {
+      if first_blue + at < passed.size { passed[first_blue + at] == edge_element(edge, mask).bytes }
+    }
+
+    invariant every at, edge in measured.violating {
+      if first_red + at < passed.size { passed[first_red + at] == edge_element(edge, mask).bytes }
+    }
+
+    passed.push(copy piece)
+  })
+
   prove passed.size == after_red + 2
   passed
 }
 
 // Begins the picture, and then the plot inside it, which clips whatever is drawn past its sides.
-fn opening(measured: Eye, layout: Layout) -> Html {
-  height = layout.height
+fn opening(layout: Layout) -> Html {
+  Layout { violations, margin, height, .. } = layout
   """
     <svg xmlns="http://www.w3.org/2000/svg" width="960" height="{height}" viewBox="0 0 960 {height}" font-family="sans-serif" font-size="14" fill="{label_color}">
     <title>Eye diagram</title>
     <rect width="960" height="{height}" fill="#161d29"/>
-    <text x="{plot_left}" y="{violations_baseline}" font-size="24" fill="#ffffff">{report.violations_line(measured)}</text>
-    <text x="{plot_left}" y="{margin_baseline}">{report.margin_line(measured)}</text>
+    <text x="{plot_left}" y="{violations.baseline}" font-size="24" fill="#ffffff">{violations.line}</text>
+    <text x="{plot_left}" y="{margin.baseline}">{margin.line}</text>
     {slips_band(layout)}{tracking_text(layout)}<svg x="{plot_left}" y="{layout.plot_top}" width="{plot_width}" height="{plot_height}">
     <rect width="{plot_width}" height="{plot_height}" fill="#090d14"/>
     <line y1="{high}" x2="{plot_width}" y2="{high}" stroke="{Ink.blue.color}" stroke-width="2"/>

@@ -31,13 +31,24 @@ const shift_plot_top = settings_baseline(most_settings_rows - 1) + 44
 // From the last baseline to the bottom of the picture.
 const bottom_margin = 20
 
-// An optional line of the report, and its place.
+// A line of the report, and its place.
 data Row { line: Text, baseline: Int }
 
-// All that depends on which optional rows there are.
-data Layout { slips: Row?, tracking: Row?, plot_top: Int, settings: List<Html>, height: Int }
+// The picture's rows, and the places that depend on which ones it has.
+data Layout {
+  violations: Row,
+  margin: Row,
+  slips: Row?,
+  tracking: Row?,
+  plot_top: Int,
+  settings: List<Html>,
+  height: Int,
+}
 
 fn Layout.new(measured: Eye, link: Link) -> Layout {
+  violations = Row { line: report.violations_line(measured), baseline: violations_baseline }
+  margin = Row { line: report.margin_line(measured), baseline: margin_baseline }
+
   var slips: Row? = none, tracking: Row? = none
   var baseline = first_optional_baseline, plot_top = usual_plot_top
   if report.slips_line(measured) is some(line) {
@@ -57,7 +68,8 @@ fn Layout.new(measured: Eye, link: Link) -> Layout {
     shift_plot_top + shift_plot_height + axis_title_drop
   }
 
-  Layout { slips, tracking, plot_top, settings, height: plot_top + last_baseline + bottom_margin }
+  height = plot_top + last_baseline + bottom_margin
+  Layout { violations, margin, slips, tracking, plot_top, settings, height }
 }
 
 fn settings_baseline(row: Int) -> Int { first_settings_baseline + row * settings_row_height }
