@@ -34,8 +34,9 @@ negative inside it. The worst edge is the one with the least margin.
 | `--track` | Lets the clock follow the wander, with a time constant of this many edges | a fixed clock |
 | `--thin` | The number of edges to aim for in the eye, for a smaller picture | every edge |
 
-The exit code is 0 even if the link fails. It's 1 if the picture can't be saved, 101 if the report
-can't be written, and 2 for a bad option, or for a run in which an edge moves by more than 2^63 fs.
+The exit code is 0 whether or not there are violations or slips. It's 1 if the picture can't be
+saved, 101 if the report can't be written, and 2 for a bad option. Every run also checks that no
+edge moves by more than 2^63 fs, and exits with 2 if one does.
 
 ## Slips
 An edge that moves by more than half a unit interval can land clear on the far side of the mask, and
@@ -65,10 +66,10 @@ clear, but count as slips. The clock's start is only an estimate of where a runn
 be, so if the worst edge is among the first few N edges, try another seed.
 
 ## Long runs
-A million bits take about half a second and 35 MB of memory, with or without tracking, and make a 34
-MB picture. All three grow with the bits, and 100000000 need about 2.4 GB of memory. A browser may
-take ten seconds to show 100,000 bits, and minutes to show a million. For the report alone, use
-`--out /dev/null`. For a picture that opens at once, use `--thin`. This one takes 164 kB:
+With or without tracking, a million bits take about half a second and 35 MB of memory, and make a
+34 MB picture. All three grow in proportion to the bits, so 100000000 need about 2.4 GB of memory. A
+browser may take ten seconds to show 100,000 bits, and minutes to show a million. For the report
+alone, use `--out /dev/null`. For a picture that opens at once, use `--thin`. This one takes 164 kB:
 
     $ out/eye --ui 100000 --setup 25000 --hold 20000 --bits 1000000 \
         --jitter 2000 --wander 10000 --seed 1 --thin 2000 --out eye.svg
@@ -108,8 +109,8 @@ The proofs go from the settings to the report and the choice of what to draw, in
   others. The sample's edges rise and fall in turn, and the Showing line's counts are true.
 
 ## What's only tested
-- Each option reaches the right setting, valid runs are accepted, and bad ones are refused. Only
-  `PROGRAM=out/eye sh slow/most_bits.sh` runs the most bits, and nothing proves that memory suffices.
+- Each option reaches the right setting, valid runs are accepted and have enough memory, and bad
+  ones are refused. Only `PROGRAM=out/eye sh slow/most_bits.sh` runs the most bits.
 - The SVG shows each thing in the right place and color, and no text overlaps or is cut off. The
   worst edge's bit and position are printed correctly, and the second plot's marks aren't too wide.
 - The jitter has the spread that you asked for. The wander is smooth, has the strength and period
